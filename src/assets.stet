@@ -1,0 +1,12 @@
+// The catalog of assets.
+import ./names { AssetName }
+import ./rejection { Rejection }
+import ./state { Asset, State }
+
+const max_assets = 1_000_000
+
+pub fn register(edit state: State, asset: AssetName) {
+  if state.assets.has(asset) { fail Rejection.exists }
+  if state.assets.size() >= max_assets { fail Rejection.quota }
+  state.assets.insert(asset, Asset {})
+}

@@ -1,0 +1,12 @@
+// The names in the protocol. Each is checked once, where it's read from a request or from the disk.
+
+// An asset is named by its path under the studio's storage, such as "sc12/take3/0001.exr".
+pub type AssetName = Text where is_asset_name(it)
+
+// A path can't lead out of the storage, since an operator's script will remove the file that it
+// names. Nor can "a/b" be spelled "a//b", which would give one file two sets of references.
+fn is_asset_name(text: Str) -> Bool {
+  text.size <= 255
+    and text.bytes.all(c => c is '!'..='~' and c != '\\')
+    and text.split('/').all(part => part != "" and part != "." and part != "..")
+}

@@ -1,0 +1,16 @@
+// Parses a line into a request. README.md lists the commands.
+import ./names { AssetName }
+import ./rejection { Rejection }
+
+// A change that a workstation asks for.
+pub type Command = | register(asset: AssetName)
+
+pub fn parse(line: [u8]) -> Command {
+  text = line.utf8() else fail Rejection.syntax
+  match text.words().list() {
+    ["REGISTER", asset] => :register(parse_asset(asset))
+    else => fail Rejection.syntax
+  }
+}
+
+fn parse_asset(word: Str) -> AssetName { AssetName.of(word) else fail Rejection.invalid }

@@ -1,0 +1,18 @@
+test "an asset's name is a plain path of up to 255 bytes" {
+  name = each("a", "sc12/take3/0001.exr", "sets/kitchen..v2.ply", "x".repeat(255))
+  expect parse_asset(name) == name
+}
+
+test "a path that leaves the storage, or has a plainer spelling, is rejected" {
+  name = each("/etc/passwd", "../a", "a/../b", "./a", "a//b", "a/", "a\\b", "é", "x".repeat(256))
+  expect parse("REGISTER {name}") fails :invalid
+}
+
+test "a line that isn't a command is rejected" {
+  expect parse(each("", "HELLO", "register a", "REGISTER", "REGISTER a b")) fails :syntax
+  expect parse([0xff]) fails :syntax
+}
+
+test "no line makes the parser panic" (line: List<u8>) {
+  _ = parse(line) catch _ {}
+}
