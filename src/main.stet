@@ -1,4 +1,4 @@
-// keeper --listen HOST:PORT --data DIR
+// keeper --listen HOST:PORT --data DIR --tokens FILE
 //
 // Tracks which of a studio's assets are still in use. README.md describes the protocol.
 import cli
@@ -7,21 +7,23 @@ import system
 import tasks
 import server/listener
 import server/saved_state
+import ./access { Roster }
 import ./state { database }
 import ./talk
 
 data Options is cli.Cli {
   listen: net.Address,  // where workstations and operators connect
-  data: cli.File,       // the folder that holds the server's records
+  data: cli.File,  // the folder that holds the server's records
+  tokens: cli.File,  // a line for each caller: its name, 0 (workstation) or 1 (operator), its token
 }
 
-fn serve(address: net.Address) {
+fn serve(address: net.Address, roster: Roster) {
   has_listened = listener.serve(
     address.host,
     address.port,
     talk.options,
     port => Console.line("listening on {address.line_with_port(port)}"),
-    connection => talk.handle_connection(edit connection),
+    connection => talk.handle_connection(edit connection, roster),
     talk.send_goodbye,
   )
   if not has_listened { tasks.quit(1) }
@@ -30,7 +32,8 @@ fn serve(address: net.Address) {
 fn main() {
   system.private_file_modes()  // so that this machine's other users can't read what it saves
   options = cli.read<Options>("keeper")
+  roster = access.read_roster(options.tokens.path())
   with saved_state.Store = database.open_in(options.data.path()) {
-    database.upkeep().run(() => serve(options.listen))
+    database.upkeep().run(() => serve(options.listen, roster))
   }
 }

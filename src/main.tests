@@ -1,10 +1,34 @@
 // These tests run the real main on a simulated network, disk and clock.
-import server/scenarios { checkpoint, power_loss, send_sigterm, start, write_bytes }
+import server/scenarios { checkpoint, close, power_loss, send_sigterm, start, write_bytes }
 
 with scenarios
 
+const arguments: [Str] = ["--listen", "127.0.0.1:8090", "--data", "data", "--tokens", "tokens"]
+const callers: [Str] = ["ann", "bo", "cy", "operator"]
+
+fn token_of(name: Str) -> Text { "a-token-just-for-{name}" }
+
+fn tokens_file(roles: [(Str, Int)]) -> Text {
+  roles.map(((name, role)) => "{name} {role} {token_of(name)}\n").join("")
+}
+
+// Runs the scenario with three workstations and an operator, each signed in on a connection that
+// has its name.
 fn with_server(scenario: fn()) {
-  scenarios.run(main, settings: ["--listen", "127.0.0.1:8090", "--data", "data"], scenario)
+  tokens = tokens_file([("ann", 0), ("bo", 0), ("cy", 0), ("operator", 1)])
+  scenarios.run(main, settings: arguments, files: [("tokens", tokens)], () => {
+    for name in callers { sign_in(name) }
+    scenario()
+  })
+}
+
+fn sign_in(name: Str) { expect send(name, "AUTH {token_of(name)}") == "OK" }
+
+fn reconnect() {
+  for name in callers {
+    close(name)
+    sign_in(name)
+  }
 }
 
 // Sends a request on the named connection, which stays open. The reply is empty if none came.
@@ -14,10 +38,11 @@ fn send(connection: Str, request: Str) -> Text {
 
 test "a registered asset survives a power cut" {
   with_server(() => {
-    expect send("before", "REGISTER frame") == "OK"
+    expect send("ann", "REGISTER frame") == "OK"
     power_loss()
     start([])
-    expect send("after", "REGISTER frame") == "ERR exists"
+    reconnect()
+    expect send("ann", "REGISTER frame") == "ERR exists"
   })
 }
 
@@ -37,5 +62,29 @@ test "a shutdown doesn't wait for an idle client" {
     send_sigterm()
     expect since.exit_codes() == [0]
     expect checkpoint().at - since.at < 1_000
+  })
+}
+
+test "nothing is done for a caller without a valid token" {
+  line = each("AUTH {token_of("stranger")}", "AUTH", "", "REGISTER frame")
+  with_server(() => {
+    reply = write_bytes("stranger", "{line}\nREGISTER frame\n", 1s)
+    expect reply.bytes() == "ERR unauthorized\n" and reply.is_closed()
+    expect send("ann", "REGISTER frame") == "OK"
+  })
+}
+
+test "each role is kept to its own commands" {
+  with_server(() => { expect send("operator", "REGISTER frame") == "ERR forbidden" })
+}
+
+test "the server doesn't start if a caller's name or role is wrong" {
+  tokens = each(
+    tokens_file([("Ann", 0)]),
+    tokens_file([("ann", 2)]),
+    tokens_file([("ann", 0)]) + "ann 1 {token_of("another")}\n",
+  )
+  scenarios.run(main, autostart: false, files: [("tokens", tokens)], () => {
+    expect scenarios.run_command(arguments.join(" ")).exit_code == 2
   })
 }

@@ -10,3 +10,9 @@ fn is_asset_name(text: Str) -> Bool {
     and text.bytes.all(c => c is '!'..='~' and c != '\\')
     and text.split('/').all(part => part != "" and part != "." and part != "..")
 }
+
+pub type WorkstationName = Text where is_workstation_name(it)
+
+fn is_workstation_name(text: Str) -> Bool {
+  1 <= text.size <= 64 and text.bytes.all(c => c is 'a'..='z' | '0'..='9' | '-' | '_' | '.')
+}

@@ -1,6 +1,9 @@
 // Why a request was rejected. The client gets "ERR" and the case's name.
 pub type Rejection =
-  | syntax   // There's no command with that name and that many arguments.
-  | invalid  // An argument is malformed.
-  | exists   // An asset already has that name.
-  | quota    // The request would go over one of the quotas.
+  | unauthorized  // The connection didn't begin with AUTH and a valid token.
+  | forbidden     // The command is for the other role.
+  | busy          // The server can't do this just now.
+  | syntax        // There's no command with that name and that many arguments.
+  | invalid       // An argument is malformed.
+  | exists        // An asset already has that name.
+  | quota         // The request would go over one of the quotas.

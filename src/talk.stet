@@ -3,6 +3,7 @@ import error
 import net
 import server/listener
 import server/rules
+import ./access { Caller, Roster }
 import ./assets
 import ./protocol
 import ./rejection { Rejection }
@@ -17,11 +18,18 @@ pub const options: listener.Options = listener.Options {
   files_per_connection: 0,
 }
 
-pub fn handle_connection(edit connection: listener.Connection) {
+pub fn handle_connection(edit connection: listener.Connection, roster: Roster) {
+  connection.mark_idle()
+  first_line = connection.read_line(max_line_size)
+  caller = roster.sign_in(connection.socket, first_line) catch reason {
+    return connection.send("ERR {reason.name}\n")
+  }
+
+  connection.send("OK\n")
   loop {
     connection.mark_idle()  // A shutdown doesn't wait for a connection that is between requests.
     line = connection.read_line(max_line_size)
-    reply = respond(line) catch e {
+    reply = respond(caller, line) catch e {
       match e {
         // The client may be speaking another protocol, so its later lines mustn't run as commands.
         Rejection(:syntax) => return connection.send("ERR syntax\n")
@@ -37,8 +45,10 @@ pub fn handle_connection(edit connection: listener.Connection) {
   }
 }
 
-fn respond(line: [u8]) -> Text {
-  match protocol.parse(line) {
+fn respond(caller: Caller, line: [u8]) -> Text {
+  command = protocol.parse(line)
+  if caller is not :workstation(_) { fail Rejection.forbidden }
+  match command {
     :register(asset) =>
       database.change(rules.no_caller(), (state, _) => assets.register(edit state, asset))
   }
