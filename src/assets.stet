@@ -10,3 +10,7 @@ pub fn register(edit state: State, asset: AssetName) {
   if state.assets.size() >= max_assets { fail Rejection.quota }
   state.assets.insert(asset, Asset {})
 }
+
+pub fn check_present(state: State, asset: AssetName) {
+  if not state.assets.has(asset) { fail Rejection.missing }
+}

@@ -38,7 +38,7 @@ fn send(connection: Str, request: Str) -> Text {
 
 test "a registered asset survives a power cut" {
   with_server(() => {
-    expect send("ann", "REGISTER frame") == "OK"
+    expect send("ann", "REGISTER frame").starts_with("OK ")
     power_loss()
     start([])
     reconnect()
@@ -51,13 +51,13 @@ test "a line that isn't a command closes the connection, and the lines after it 
   with_server(() => {
     reply = write_bytes("ann", "{line}\nREGISTER frame\n", 1s)
     expect reply.bytes() == "ERR syntax\n" and reply.is_closed()
-    expect send("bo", "REGISTER frame") == "OK"
+    expect send("bo", "REGISTER frame").starts_with("OK ")
   })
 }
 
 test "a shutdown doesn't wait for an idle client" {
   with_server(() => {
-    expect send("ann", "REGISTER frame") == "OK"
+    expect send("ann", "REGISTER frame").starts_with("OK ")
     since = checkpoint()
     send_sigterm()
     expect since.exit_codes() == [0]
@@ -70,7 +70,7 @@ test "nothing is done for a caller without a valid token" {
   with_server(() => {
     reply = write_bytes("stranger", "{line}\nREGISTER frame\n", 1s)
     expect reply.bytes() == "ERR unauthorized\n" and reply.is_closed()
-    expect send("ann", "REGISTER frame") == "OK"
+    expect send("ann", "REGISTER frame").starts_with("OK ")
   })
 }
 

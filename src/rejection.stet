@@ -6,4 +6,6 @@ pub type Rejection =
   | syntax        // There's no command with that name and that many arguments.
   | invalid       // An argument is malformed.
   | exists        // An asset already has that name.
+  | missing       // There's no such asset.
+  | stale         // The id isn't in use, or isn't the caller's. Nothing was changed.
   | quota         // The request would go over one of the quotas.

@@ -4,7 +4,7 @@ import net
 import server/listener
 import server/rules
 import ./access { Caller, Roster }
-import ./assets
+import ./commands
 import ./protocol
 import ./rejection { Rejection }
 import ./state { database }
@@ -47,13 +47,11 @@ pub fn handle_connection(edit connection: listener.Connection, roster: Roster) {
 
 fn respond(caller: Caller, line: [u8]) -> Text {
   command = protocol.parse(line)
-  if caller is not :workstation(_) { fail Rejection.forbidden }
-  match command {
-    :register(asset) =>
-      database.change(rules.no_caller(), (state, _) => assets.register(edit state, asset))
-  }
-
-  "OK"
+  :workstation(name) = caller else fail Rejection.forbidden
+  database.change(
+    rules.no_caller(),
+    (state, tx) => commands.run(edit state, name, command, tx.new_id()),
+  )
 }
 
 pub fn send_goodbye(socket: net.Conn, reason: listener.EndReason) {

@@ -1,0 +1,34 @@
+// The commands that write. Each edits a draft of the State, which is discarded if it's rejected.
+import ./assets
+import ./names { Id, WorkstationName }
+import ./protocol { Command }
+import ./references
+import ./state { ReferenceKey, State }
+
+// Returns the reply. `new_id` has never been used, and names whatever the command creates.
+pub fn run(edit state: State, caller: WorkstationName, command: Command, new_id: Id) -> Text {
+  // **Late releases.** Whatever a workstation sends, and whenever it arrives, the only reference
+  // that it can end is its own one with the very id that it gives.
+  claim every key: ReferenceKey {
+    if (old state).references.row(key) is some(reference) {
+      state.references.row(key)?.asset == reference.asset
+        or (key.0 == caller and command == :release(key.1))
+    }
+  }
+
+  match command {
+    :register(asset) => {
+      assets.register(edit state, asset)
+      references.hold(edit state, caller, asset, new_id)
+      "OK {new_id}"
+    }
+    :hold(asset) => {
+      references.hold(edit state, caller, asset, new_id)
+      "OK {new_id}"
+    }
+    :release(id) => {
+      references.release(edit state, caller, id)
+      "OK"
+    }
+  }
+}
