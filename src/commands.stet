@@ -4,9 +4,16 @@ import ./names { Id, WorkstationName }
 import ./protocol { Command }
 import ./references
 import ./state { ReferenceKey, State }
+import ./workstations
 
 // Returns the reply. `new_id` has never been used, and names whatever the command creates.
-pub fn run(edit state: State, caller: WorkstationName, command: Command, new_id: Id) -> Text {
+pub fn run(
+  edit state: State,
+  caller: WorkstationName,
+  command: Command,
+  new_id: Id,
+  now: Moment,
+) -> Text {
   // **Late releases.** Whatever a workstation sends, and whenever it arrives, the only reference
   // that it can end is its own one with the very id that it gives.
   claim every key: ReferenceKey {
@@ -16,6 +23,7 @@ pub fn run(edit state: State, caller: WorkstationName, command: Command, new_id:
     }
   }
 
+  workstations.hear_from(edit state, caller, now)
   match command {
     :register(asset) => {
       assets.register(edit state, asset)

@@ -1,9 +1,17 @@
 // Runs requests against a plain State, as talk.stet does against the stored one.
 import ./commands
 import ./protocol
+import ./queries
 import ./state { State }
+import ./workstations
 
-pub data Studio { state: State = State {}, requests: Int = 0 }
+pub data Studio { state: State, requests: Int = 0 }
+
+pub fn Studio.new() -> Studio {
+  var state = State {}
+  workstations.enroll(edit state, ["ann", "bo", "cy"])
+  Studio { state }
+}
 
 // Returns the reply. A rejected request's draft is discarded.
 pub fn Studio.send(edit self, caller: Str, line: Str) -> Text {
@@ -19,11 +27,23 @@ pub fn Studio.create(edit self, caller: Str, line: Str) -> ignorable Text {
   id_in(@send(caller, line))
 }
 
+// Sends an operator's request that has to succeed, and returns the lines of its listing.
+pub fn Studio.list(edit self, line: Str) -> List<Text> { lines_in(@send("operator", line)) }
+
+pub fn lines_in(listing: Str) -> List<Text> {
+  lines = listing.lines()
+  expect lines.first() == "OK {lines.size - 1}"
+  lines[1..].map(line => "{line}")
+}
+
 pub fn id_in(reply: Str) -> Text {
   expect reply.starts_with("OK ")
   reply.trim_prefix("OK ")
 }
 
 fn respond(edit state: State, caller: Str, line: Str, new_id: Str) -> Text {
-  commands.run(edit state, caller, protocol.parse(line), new_id)
+  match protocol.parse(line) {
+    :command(command) => commands.run(edit state, caller, command, new_id, Clock.now())
+    :query(query) => queries.run(state, query)
+  }
 }

@@ -6,10 +6,12 @@ import net
 import system
 import tasks
 import server/listener
+import server/rules
 import server/saved_state
 import ./access { Roster }
 import ./state { database }
 import ./talk
+import ./workstations
 
 data Options is cli.Cli {
   listen: net.Address,  // where workstations and operators connect
@@ -34,6 +36,10 @@ fn main() {
   options = cli.read<Options>("keeper")
   roster = access.read_roster(options.tokens.path())
   with saved_state.Store = database.open_in(options.data.path()) {
+    database.change(
+      rules.no_caller(),
+      (state, _) => workstations.enroll(edit state, roster.workstations),
+    )
     database.upkeep().run(() => serve(options.listen, roster))
   }
 }

@@ -1,5 +1,8 @@
 // These tests run the real main on a simulated network, disk and clock.
-import server/scenarios { checkpoint, close, power_loss, send_sigterm, start, write_bytes }
+import server/scenarios {
+  checkpoint, close, power_loss, send_sigterm, move_clock, start, wait, write_bytes,
+}
+import ./helpers { id_in }
 
 with scenarios
 
@@ -86,5 +89,17 @@ test "the server doesn't start if a caller's name or role is wrong" {
   )
   scenarios.run(main, autostart: false, files: [("tokens", tokens)], () => {
     expect scenarios.run_command(arguments.join(" ")).exit_code == 2
+  })
+}
+
+test "a workstation keeps its references through a year of silence and a restart" {
+  with_server(() => {
+    id = id_in(send("ann", "REGISTER frame"))
+    wait(1h, jumps: 10)  // The server drops its idle connection.
+    move_clock(24h * 365)
+    send_sigterm()
+    start([])
+    reconnect()
+    expect send("operator", "REFERENCES ann") == "OK 1\nhold {id} ann frame"
   })
 }

@@ -1,19 +1,38 @@
-// Parses a line into a request. README.md lists the commands.
-import ./names { AssetName, Id }
+// Parses requests and frames listings. README.md lists the commands.
+import ./names { AssetName, Id, WorkstationName }
 import ./rejection { Rejection }
+
+pub type Request = command(Command) | query(Query)
 
 // A change that a workstation asks for.
 pub type Command = register(asset: AssetName) | hold(asset: AssetName) | release(id: Id)
 
-pub fn parse(line: [u8]) -> Command {
+// A question that anyone who has signed in may ask.
+pub type Query = workstations | references(workstation: WorkstationName)
+
+pub fn parse(line: [u8]) -> Request {
   text = line.utf8() else fail Rejection.syntax
   match text.words().list() {
-    ["REGISTER", asset] => :register(parse_asset(asset))
-    ["HOLD", asset] => :hold(parse_asset(asset))
-    ["RELEASE", id] => :release(parse_id(id))
+    ["REGISTER", asset] => :command(:register(parse_asset(asset)))
+    ["HOLD", asset] => :command(:hold(parse_asset(asset)))
+    ["RELEASE", id] => :command(:release(parse_id(id)))
+    ["WORKSTATIONS"] => :query(:workstations)
+    ["REFERENCES", name] => :query(:references(parse_workstation(name)))
     else => fail Rejection.syntax
   }
 }
 
 fn parse_asset(word: Str) -> AssetName { AssetName.of(word) else fail Rejection.invalid }
 fn parse_id(word: Str) -> Id { Id.of(word) else fail Rejection.invalid }
+
+fn parse_workstation(word: Str) -> WorkstationName {
+  WorkstationName.of(word) else fail Rejection.invalid
+}
+
+// A listing is "OK" and the number of its lines, and then those lines.
+pub fn listing(lines: [Text]) -> Text {
+  var reply = "OK {lines.size}"
+  for line in lines { reply.add("\n{line}") }
+
+  reply
+}

@@ -6,6 +6,8 @@ pub type Rejection =
   | syntax        // There's no command with that name and that many arguments.
   | invalid       // An argument is malformed.
   | exists        // An asset already has that name.
-  | missing       // There's no such asset.
+  | missing       // There's no such asset or workstation.
   | stale         // The id isn't in use, or isn't the caller's. Nothing was changed.
   | quota         // The request would go over one of the quotas.
+  | unsaved       // The change couldn't be saved, as when the disk is full.
+  | uncertain     // The disk failed partway, so the change may or may not have been saved.

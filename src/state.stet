@@ -3,6 +3,10 @@ import server/saved_state
 import server/store
 import ./names { AssetName, Id, WorkstationName }
 
+// `last_heard` is when the server last accepted a change from it. That's only for operators to
+// read, and nothing expires.
+pub data Workstation { last_heard: Moment? = none }
+
 // The server knows nothing about an asset's file but its name, which is the row's key.
 pub data Asset {}
 
@@ -18,6 +22,7 @@ pub ReferenceIndexes is store.Indexes<ReferenceKey, Reference> {
 }
 
 pub data State {
+  workstations: store.Table<WorkstationName, Workstation> = store.Table(),
   assets: store.Table<AssetName, Asset> = store.Table(),
   references: store.Table<ReferenceKey, Reference, store.InMemory, ReferenceIndexes> =
     store.Table(),

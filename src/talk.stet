@@ -1,15 +1,26 @@
-// Handles one connection. A change gets its reply only once it's on disk.
+// Handles one connection. A change gets its reply only once it's on disk, and a query sees only
+// what's on disk.
+import cores
 import error
 import net
+import tasks
 import server/listener
 import server/rules
+import server/saved_state
+import server/slots
 import ./access { Caller, Roster }
 import ./commands
-import ./protocol
+import ./protocol { Query }
+import ./queries
 import ./rejection { Rejection }
-import ./state { database }
+import ./state { database, State }
 
 const max_line_size = 1_024
+
+// A listing can name every asset, so only a few are in memory at once, and not for long.
+const max_listings = 4
+const listing_queue_timeout = 30s
+const listing_send_timeout = 2m
 
 pub const options: listener.Options = listener.Options {
   idle_timeout: 10m,
@@ -29,29 +40,45 @@ pub fn handle_connection(edit connection: listener.Connection, roster: Roster) {
   loop {
     connection.mark_idle()  // A shutdown doesn't wait for a connection that is between requests.
     line = connection.read_line(max_line_size)
-    reply = respond(caller, line) catch e {
-      match e {
-        // The client may be speaking another protocol, so its later lines mustn't run as commands.
-        Rejection(:syntax) => return connection.send("ERR syntax\n")
-        Rejection(reason) => "ERR {reason.name}"
-        error.Error(failure) => {
-          Log.line("can't save a change: {failure}")
-          if failure.had_no_effect() { "ERR unsaved" } else { "ERR uncertain" }
-        }
-      }
-    }
+    respond(edit connection, caller, line) catch Rejection(reason) {
+      connection.send("ERR {reason.name}\n")
 
-    connection.send("{reply}\n")
+      // The client may be speaking another protocol, so its later lines mustn't run as commands.
+      if reason is :syntax { return }
+    }
   }
 }
 
-fn respond(caller: Caller, line: [u8]) -> Text {
-  command = protocol.parse(line)
-  :workstation(name) = caller else fail Rejection.forbidden
-  database.change(
-    rules.no_caller(),
-    (state, tx) => commands.run(edit state, name, command, tx.new_id()),
-  )
+fn respond(edit connection: listener.Connection, caller: Caller, line: [u8]) {
+  match protocol.parse(line) {
+    :command(command) => {
+      :workstation(name) = caller else fail Rejection.forbidden
+      reply = save((state, tx) => commands.run(edit state, name, command, tx.new_id(), tx.now))
+      connection.send("{reply}\n")
+    }
+    :query(query) => slots.run_when_free(
+      "listings",
+      () => max_listings,
+      listing_queue_timeout,
+      max_per_tenant: 1,
+      () => answer(edit connection, query),
+    ) else fail Rejection.busy
+  }
+}
+
+// Runs `apply` on a draft of the State, and returns its reply once its edits are on disk.
+fn save(apply: saved_state.Edit<State, Text, Rejection>) -> Text {
+  database.change(rules.no_caller(), apply) catch error.Error(failure) {
+    Log.line("can't save a change: {failure}")
+    fail if failure.had_no_effect() { Rejection.unsaved } else { Rejection.uncertain }
+  }
+}
+
+// The answer comes from one snapshot, and other callers are served while it's worked out.
+fn answer(edit connection: listener.Connection, query: Query) {
+  snapshot = database.state()
+  reply = cores.compute(() => queries.run(snapshot, query)) else fail Rejection.busy
+  tasks.limit_waits(listing_send_timeout, () => connection.send("{reply}\n"))
 }
 
 pub fn send_goodbye(socket: net.Conn, reason: listener.EndReason) {
