@@ -19,7 +19,8 @@ pub fn run(
   claim every key: ReferenceKey {
     if (old state).references.row(key) is some(reference) {
       state.references.row(key)?.asset == reference.asset
-        or (key.0 == caller and command == :release(key.1))
+        or (key.0 == caller and command == :release(key.1) and reference.status is :held)
+        or (key.0 == caller and command == :decline(key.1) and reference.status is not :held)
     }
   }
 
@@ -36,6 +37,18 @@ pub fn run(
     }
     :release(id) => {
       references.release(edit state, caller, id)
+      "OK"
+    }
+    :pass(asset, recipient) => {
+      references.pass(edit state, caller, asset, recipient, new_id)
+      "OK {new_id}"
+    }
+    :confirm(id) => {
+      references.confirm(edit state, caller, id)
+      "OK"
+    }
+    :decline(id) => {
+      references.decline(edit state, caller, id)
       "OK"
     }
   }

@@ -5,7 +5,13 @@ import ./rejection { Rejection }
 pub type Request = command(Command) | query(Query)
 
 // A change that a workstation asks for.
-pub type Command = register(asset: AssetName) | hold(asset: AssetName) | release(id: Id)
+pub type Command =
+  | register(asset: AssetName)
+  | hold(asset: AssetName)
+  | release(id: Id)
+  | pass(asset: AssetName, recipient: WorkstationName)
+  | confirm(id: Id)
+  | decline(id: Id)
 
 // A question that anyone who has signed in may ask.
 pub type Query = workstations | references(workstation: WorkstationName)
@@ -16,6 +22,9 @@ pub fn parse(line: [u8]) -> Request {
     ["REGISTER", asset] => :command(:register(parse_asset(asset)))
     ["HOLD", asset] => :command(:hold(parse_asset(asset)))
     ["RELEASE", id] => :command(:release(parse_id(id)))
+    ["PASS", asset, name] => :command(:pass(parse_asset(asset), parse_workstation(name)))
+    ["CONFIRM", id] => :command(:confirm(parse_id(id)))
+    ["DECLINE", id] => :command(:decline(parse_id(id)))
     ["WORKSTATIONS"] => :query(:workstations)
     ["REFERENCES", name] => :query(:references(parse_workstation(name)))
     else => fail Rejection.syntax

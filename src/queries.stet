@@ -18,12 +18,19 @@ fn list_workstations(state: State) -> List<Text> {
   })
 }
 
+// Lists what a workstation holds or has been sent, and then the unfinished handoffs that it sent.
 fn list_references(state: State, name: WorkstationName) -> List<Text> {
   _ = workstations.find(state, name)
-  state.references.all().under(name).map(row => describe_reference(row.key(), row.value()))
+  own = state.references.all().under(name).to_list()
+  sent = state.references.all_with_key(it => it.sender, name).to_list()
+  sent_to_others = sent.filter(((key, _)) => key.0 != name)
+  (own + sent_to_others).map(((key, reference)) => describe_reference(key, reference))
 }
 
 fn describe_reference(key: ReferenceKey, reference: Reference) -> Text {
   (holder, id) = key
-  "hold {id} {holder} {reference.asset}"
+  match reference.status {
+    :held => "hold {id} {holder} {reference.asset}"
+    :in_transit(sender) => "handoff {id} {sender} {holder} {reference.asset}"
+  }
 }

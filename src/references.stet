@@ -1,24 +1,82 @@
-// Taking references and letting them go.
+// Taking references, passing them to colleagues and letting them go.
 import ./assets
 import ./names { AssetName, Id, WorkstationName }
 import ./rejection { Rejection }
 import ./state { Reference, State }
+import ./workstations
 
 const max_references_each = 250_000
+
+// Handoffs are counted by their sender, so that it can't use up much of a colleague's quota.
+const max_handoffs_each = 10_000
 
 // Each call adds a separate reference, so two programs on one workstation can't cancel each
 // other's.
 pub fn hold(edit state: State, caller: WorkstationName, asset: AssetName, id: Id) {
-  claim if succeeds { state.references.row((caller, id)) == Reference { asset } }
+  claim if succeeds {
+    state.references.row((caller, id)) == Reference { asset, status: :held }
+  }
 
   assets.check_present(state, asset)
   if state.references.count_under(caller) >= max_references_each { fail Rejection.quota }
-  state.references.insert((caller, id), Reference { asset })
+  state.references.insert((caller, id), Reference { asset, status: :held })
 }
 
 pub fn release(edit state: State, caller: WorkstationName, id: Id) {
   claim if succeeds { state.references.row((caller, id)) is none }
 
-  if not state.references.has((caller, id)) { fail Rejection.stale }
+  if find(state, caller, id).status is not :held { fail Rejection.unconfirmed }
+  state.references.remove((caller, id))
+}
+
+pub fn check_holds(state: State, caller: WorkstationName, asset: AssetName) {
+  assets.check_present(state, asset)
+  for row in state.references.all_with_key(it => it.asset, asset).under(caller) {
+    if row.value().status is :held { return }
+  }
+
+  fail Rejection.not_held
+}
+
+fn find(state: State, caller: WorkstationName, id: Id) -> Reference {
+  state.references.get((caller, id)) else fail Rejection.stale
+}
+
+// ## Handoffs
+
+// The sender keeps its own reference, and may release it as soon as this has succeeded.
+pub fn pass(
+  edit state: State,
+  sender: WorkstationName,
+  asset: AssetName,
+  recipient: WorkstationName,
+  id: Id,
+) {
+  claim if succeeds {
+    state.references.row((recipient, id)) == Reference { asset, status: :in_transit(sender) }
+  }
+
+  check_holds(state, sender, asset)
+  _ = workstations.find(state, recipient)
+  if state.references.count_by(it => it.sender, sender) >= max_handoffs_each {
+    fail Rejection.quota
+  }
+
+  state.references.insert((recipient, id), Reference { asset, status: :in_transit(sender) })
+}
+
+// The reference keeps the handoff's id, so it's harmless to confirm twice.
+pub fn confirm(edit state: State, caller: WorkstationName, id: Id) {
+  claim if succeeds { state.references.row((caller, id))?.status == :held }
+
+  reference = find(state, caller, id)
+  state.references.put((caller, id), Reference { ..reference, status: :held })
+}
+
+// This isn't a release, so that a late refusal can't undo a receipt that has been confirmed since.
+pub fn decline(edit state: State, caller: WorkstationName, id: Id) {
+  claim if succeeds { state.references.row((caller, id)) is none }
+
+  if find(state, caller, id).status is :held { fail Rejection.stale }
   state.references.remove((caller, id))
 }

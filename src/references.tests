@@ -31,3 +31,60 @@ test "an asset is registered once, and before it's held" {
   studio.create("ann", "REGISTER frame")
   expect studio.send("bo", "REGISTER frame") == "ERR exists"
 }
+
+// ## Handoffs
+
+// Ann passes a frame to Bo, and lets go of it before Bo has it. Returns the handoff's id.
+fn pass_frame(edit studio: Studio) -> Text {
+  own = studio.create("ann", "REGISTER frame")
+  handoff = studio.create("ann", "PASS frame bo")
+  expect studio.send("ann", "RELEASE {own}") == "OK"
+  handoff
+}
+
+test "both sides see a handoff until it's confirmed, and then the recipient holds the asset" {
+  var studio = Studio()
+  id = pass_frame(edit studio)
+  for name in ["ann", "bo"] {
+    expect studio.list("REFERENCES {name}") == ["handoff {id} ann bo frame"]
+  }
+
+  for _ in 0..2 { expect studio.send("bo", "CONFIRM {id}") == "OK" }
+  expect studio.list("REFERENCES ann") == []
+  expect studio.list("REFERENCES bo") == ["hold {id} bo frame"]
+}
+
+test "only the recipient can finish a handoff" {
+  var studio = Studio()
+  id = pass_frame(edit studio)
+  verb = each("CONFIRM", "DECLINE", "RELEASE")
+  expect studio.send(each("ann", "cy"), "{verb} {id}") == "ERR stale"
+  expect studio.send("bo", "DECLINE {id}") == "OK"
+  expect studio.list("REFERENCES bo") == []
+}
+
+test "a handoff's messages do no harm when they arrive out of order" {
+  var studio = Studio()
+  id = pass_frame(edit studio)
+  expect studio.send("bo", "RELEASE {id}") == "ERR unconfirmed"
+  expect studio.send("bo", "CONFIRM {id}") == "OK"
+  expect studio.send("bo", "DECLINE {id}") == "ERR stale"
+  expect studio.send("bo", "RELEASE {id}") == "OK"
+  expect studio.send("bo", "CONFIRM {id}") == "ERR stale"
+}
+
+test "a workstation can pass only what it holds, and only to a known colleague" {
+  var studio = Studio()
+  id = pass_frame(edit studio)
+  expect studio.send(each("ann", "bo"), "PASS frame cy") == "ERR not_held"
+  expect studio.send("bo", "CONFIRM {id}") == "OK"
+  expect studio.send("bo", "PASS frame di") == "ERR missing"
+  studio.create("bo", "PASS frame cy")
+}
+
+test "a handoff between two programs on one workstation is listed once" {
+  var studio = Studio()
+  own = studio.create("ann", "REGISTER frame")
+  id = studio.create("ann", "PASS frame ann")
+  expect studio.list("REFERENCES ann") == ["hold {own} ann frame", "handoff {id} ann ann frame"]
+}

@@ -8,6 +8,8 @@ pub type Rejection =
   | exists        // An asset already has that name.
   | missing       // There's no such asset or workstation.
   | stale         // The id isn't in use, or isn't the caller's. Nothing was changed.
+  | not_held      // The caller has no confirmed reference to the asset.
+  | unconfirmed   // The id is of a handoff, which has to be confirmed or declined.
   | quota         // The request would go over one of the quotas.
   | unsaved       // The change couldn't be saved, as when the disk is full.
   | uncertain     // The disk failed partway, so the change may or may not have been saved.

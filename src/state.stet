@@ -13,12 +13,19 @@ pub data Asset {}
 // A reference is stored under the workstation that it belongs to.
 pub type ReferenceKey = (WorkstationName, Id)
 
-pub data Reference { asset: AssetName }
+// A handoff is a reference that belongs to its recipient from the moment that it's announced. So
+// there's no gap between the sender letting go and the recipient confirming.
+pub type Status = held | in_transit(sender: WorkstationName)
 
-pub data ReferenceIndexes { asset: store.Index<AssetName> }
+pub data Reference { asset: AssetName, status: Status }
+
+pub data ReferenceIndexes { asset: store.Index<AssetName>, sender: store.Index<WorkstationName> }
 
 pub ReferenceIndexes is store.Indexes<ReferenceKey, Reference> {
-  fn add_keys(edit self, _key: ReferenceKey, reference: Reference) { @asset.add(reference.asset) }
+  fn add_keys(edit self, _key: ReferenceKey, reference: Reference) {
+    @asset.add(reference.asset)
+    if reference.status is :in_transit(sender) { @sender.add(sender) }
+  }
 }
 
 pub data State {
