@@ -1,9 +1,10 @@
 // The commands that write. Each edits a draft of the State, which is discarded if it's rejected.
 import ./assets
+import ./links
 import ./names { Id, WorkstationName }
 import ./protocol { Command }
 import ./references
-import ./state { ReferenceKey, State }
+import ./state { LinkKey, ReferenceKey, State }
 import ./workstations
 
 // Returns the reply. `new_id` has never been used, and names whatever the command creates.
@@ -21,6 +22,13 @@ pub fn run(
       state.references.row(key)?.asset == reference.asset
         or (key.0 == caller and command == :release(key.1) and reference.status is :held)
         or (key.0 == caller and command == :decline(key.1) and reference.status is not :held)
+    }
+  }
+
+  // In the same way, a link ends only by an UNLINK with its latest id.
+  claim every key: LinkKey {
+    if (old state).links.row(key) is some(link) {
+      state.links.row(key) is not none or command == :unlink(key.0, key.1, link.id)
     }
   }
 
@@ -49,6 +57,14 @@ pub fn run(
     }
     :decline(id) => {
       references.decline(edit state, caller, id)
+      "OK"
+    }
+    :link(source, target) => {
+      links.link(edit state, caller, source, target, new_id)
+      "OK {new_id}"
+    }
+    :unlink(source, target, id) => {
+      links.unlink(edit state, caller, source, target, id)
       "OK"
     }
   }

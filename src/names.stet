@@ -17,6 +17,6 @@ fn is_workstation_name(text: Str) -> Bool {
   1 <= text.size <= 64 and text.bytes.all(c => c is 'a'..='z' | '0'..='9' | '-' | '_' | '.')
 }
 
-// The server gives each reference an id that it has never used before. A release names that id, so
-// however late it arrives, it can't be taken for the release of a newer reference.
+// The server gives each reference and link an id that it has never used before. A release names
+// that id, so however late it arrives, it can't be taken for the release of a newer reference.
 pub type Id = Text where 1 <= it.size <= 64

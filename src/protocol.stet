@@ -12,9 +12,11 @@ pub type Command =
   | pass(asset: AssetName, recipient: WorkstationName)
   | confirm(id: Id)
   | decline(id: Id)
+  | link(source: AssetName, target: AssetName)
+  | unlink(source: AssetName, target: AssetName, id: Id)
 
 // A question that anyone who has signed in may ask.
-pub type Query = workstations | references(workstation: WorkstationName)
+pub type Query = workstations | references(workstation: WorkstationName) | links(source: AssetName)
 
 pub fn parse(line: [u8]) -> Request {
   text = line.utf8() else fail Rejection.syntax
@@ -25,8 +27,12 @@ pub fn parse(line: [u8]) -> Request {
     ["PASS", asset, name] => :command(:pass(parse_asset(asset), parse_workstation(name)))
     ["CONFIRM", id] => :command(:confirm(parse_id(id)))
     ["DECLINE", id] => :command(:decline(parse_id(id)))
+    ["LINK", source, target] => :command(:link(parse_asset(source), parse_asset(target)))
+    ["UNLINK", source, target, id] =>
+      :command(:unlink(parse_asset(source), parse_asset(target), parse_id(id)))
     ["WORKSTATIONS"] => :query(:workstations)
     ["REFERENCES", name] => :query(:references(parse_workstation(name)))
+    ["LINKS", asset] => :query(:links(parse_asset(asset)))
     else => fail Rejection.syntax
   }
 }

@@ -1,13 +1,15 @@
 // The commands that only read. Each replies with a listing.
-import ./names { WorkstationName }
+import ./assets
+import ./names { AssetName, WorkstationName }
 import ./protocol { Query }
-import ./state { Reference, ReferenceKey, State }
+import ./state { Link, LinkKey, Reference, ReferenceKey, State }
 import ./workstations
 
 pub fn run(state: State, query: Query) -> Text {
   match query {
     :workstations => protocol.listing(list_workstations(state))
     :references(name) => protocol.listing(list_references(state, name))
+    :links(source) => protocol.listing(list_links(state, source))
   }
 }
 
@@ -27,6 +29,11 @@ fn list_references(state: State, name: WorkstationName) -> List<Text> {
   (own + sent_to_others).map(((key, reference)) => describe_reference(key, reference))
 }
 
+fn list_links(state: State, source: AssetName) -> List<Text> {
+  assets.check_present(state, source)
+  state.links.all().under(source).map(row => describe_link(row.key(), row.value()))
+}
+
 fn describe_reference(key: ReferenceKey, reference: Reference) -> Text {
   (holder, id) = key
   match reference.status {
@@ -34,3 +41,5 @@ fn describe_reference(key: ReferenceKey, reference: Reference) -> Text {
     :in_transit(sender) => "handoff {id} {sender} {holder} {reference.asset}"
   }
 }
+
+fn describe_link(key: LinkKey, link: Link) -> Text { "link {link.id} {key.0} {key.1}" }

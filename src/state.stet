@@ -28,11 +28,23 @@ pub ReferenceIndexes is store.Indexes<ReferenceKey, Reference> {
   }
 }
 
+// The first asset uses the second, as a scene uses a frame.
+pub type LinkKey = (AssetName, AssetName)
+
+pub data Link { id: Id }
+
+pub data LinkIndexes { target: store.Index<AssetName> }
+
+pub LinkIndexes is store.Indexes<LinkKey, Link> {
+  fn add_keys(edit self, key: LinkKey, _link: Link) { @target.add(key.1) }
+}
+
 pub data State {
   workstations: store.Table<WorkstationName, Workstation> = store.Table(),
   assets: store.Table<AssetName, Asset> = store.Table(),
   references: store.Table<ReferenceKey, Reference, store.InMemory, ReferenceIndexes> =
     store.Table(),
+  links: store.Table<LinkKey, Link, store.InMemory, LinkIndexes> = store.Table(),
 }
 
 pub State is store.Tables
@@ -48,5 +60,11 @@ pub State is saved_state.Stored {
       asset => after.assets.has(asset),
     )
     tx.guard_rule("a new reference is to an asset in the catalog", references_have_assets)
+
+    links_have_assets = after.links.all_changes(before.links, (key, _, link) => {
+      link is none or (after.assets.has(key.0) and after.assets.has(key.1))
+    })
+
+    tx.guard_rule("a new link is between assets in the catalog", links_have_assets)
   }
 }
