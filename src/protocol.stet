@@ -16,7 +16,11 @@ pub type Command =
   | unlink(source: AssetName, target: AssetName, id: Id)
 
 // A question that anyone who has signed in may ask.
-pub type Query = workstations | references(workstation: WorkstationName) | links(source: AssetName)
+pub type Query =
+  | workstations
+  | references(workstation: WorkstationName)
+  | links(source: AssetName)
+  | unused
 
 pub fn parse(line: [u8]) -> Request {
   text = line.utf8() else fail Rejection.syntax
@@ -33,6 +37,7 @@ pub fn parse(line: [u8]) -> Request {
     ["WORKSTATIONS"] => :query(:workstations)
     ["REFERENCES", name] => :query(:references(parse_workstation(name)))
     ["LINKS", asset] => :query(:links(parse_asset(asset)))
+    ["UNUSED"] => :query(:unused)
     else => fail Rejection.syntax
   }
 }

@@ -2,6 +2,7 @@
 import ./assets
 import ./names { AssetName, WorkstationName }
 import ./protocol { Query }
+import ./reach
 import ./state { Link, LinkKey, Reference, ReferenceKey, State }
 import ./workstations
 
@@ -10,6 +11,7 @@ pub fn run(state: State, query: Query) -> Text {
     :workstations => protocol.listing(list_workstations(state))
     :references(name) => protocol.listing(list_references(state, name))
     :links(source) => protocol.listing(list_links(state, source))
+    :unused => protocol.listing(reach.unused(state))
   }
 }
 
