@@ -21,6 +21,7 @@ pub type Query =
   | references(workstation: WorkstationName)
   | links(source: AssetName)
   | unused
+  | why(asset: AssetName)
 
 pub fn parse(line: [u8]) -> Request {
   text = line.utf8() else fail Rejection.syntax
@@ -38,6 +39,7 @@ pub fn parse(line: [u8]) -> Request {
     ["REFERENCES", name] => :query(:references(parse_workstation(name)))
     ["LINKS", asset] => :query(:links(parse_asset(asset)))
     ["UNUSED"] => :query(:unused)
+    ["WHY", asset] => :query(:why(parse_asset(asset)))
     else => fail Rejection.syntax
   }
 }

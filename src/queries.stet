@@ -1,5 +1,6 @@
 // The commands that only read. Each replies with a listing.
 import ./assets
+import ./chains
 import ./names { AssetName, WorkstationName }
 import ./protocol { Query }
 import ./reach
@@ -12,6 +13,7 @@ pub fn run(state: State, query: Query) -> Text {
     :references(name) => protocol.listing(list_references(state, name))
     :links(source) => protocol.listing(list_links(state, source))
     :unused => protocol.listing(reach.unused(state))
+    :why(asset) => protocol.listing(list_reasons(state, asset))
   }
 }
 
@@ -34,6 +36,25 @@ fn list_references(state: State, name: WorkstationName) -> List<Text> {
 fn list_links(state: State, source: AssetName) -> List<Text> {
   assets.check_present(state, source)
   state.links.all().under(source).map(row => describe_link(row.key(), row.value()))
+}
+
+fn list_reasons(state: State, asset: AssetName) -> List<Text> {
+  assets.check_present(state, asset)
+  match chains.explain(state, asset) {
+    :kept(root, chain) => describe_chain(state, root, chain)
+    :abandoned(group) => group.map(member => "unused {member}")
+  }
+}
+
+fn describe_chain(state: State, root: ReferenceKey, chain: [AssetName]) -> List<Text> {
+  reference = state.references.get(root) else panic("a chain starts at a reference")
+  var lines: List<Text> = [describe_reference(root, reference)]
+  for i in 1..chain.size {
+    key: LinkKey = (chain[i - 1], chain[i])
+    lines.push(describe_link(key, state.links.get(key) else panic("a chain follows links")))
+  }
+
+  lines
 }
 
 fn describe_reference(key: ReferenceKey, reference: Reference) -> Text {
