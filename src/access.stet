@@ -4,12 +4,18 @@ import server/auth_throttle
 import server/config
 import ./names { WorkstationName }
 import ./rejection { Rejection }
+import ./state { State }
+import ./workstations
 
 // These are the numbers in the tokens file's second column.
 const workstation_role = 0
 const operator_role = 1
 
 pub type Caller = workstation(WorkstationName) | operator(Text)
+
+pub fn Caller.check_active(self, state: State) {
+  if self is :workstation(name) { workstations.check_active(state, name) }
+}
 
 pub type Roster {
   tokens: config.Tokens,
@@ -33,7 +39,7 @@ pub fn read_roster(file: Path) -> Roster {
   Roster { tokens, workstations, operators }
 }
 
-pub fn Roster.sign_in(self, socket: net.Conn, line: [u8]) -> Caller {
+pub fn Roster.sign_in(self, state: State, socket: net.Conn, line: [u8]) -> Caller {
   text = line.utf8() else fail Rejection.unauthorized
   ["AUTH", token] = text.words().list() else fail Rejection.unauthorized
   name = match auth_throttle.verify_token_text(socket, token, @tokens) {
@@ -43,5 +49,7 @@ pub fn Roster.sign_in(self, socket: net.Conn, line: [u8]) -> Caller {
   }
 
   if @operators.has(name) { return :operator(name) }
-  :workstation(WorkstationName.of(name) else panic("read_roster has checked each name"))
+  workstation = WorkstationName.of(name) else panic("read_roster has checked each name")
+  workstations.check_active(state, workstation)
+  :workstation(workstation)
 }

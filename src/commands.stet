@@ -1,4 +1,4 @@
-// The commands that write. Each edits a draft of the State, which is discarded if it's rejected.
+// A workstation's commands. Each edits a draft of the State, which is discarded if it's rejected.
 import ./assets
 import ./links
 import ./names { Id, WorkstationName }
@@ -32,6 +32,9 @@ pub fn run(
     }
   }
 
+  claim if (old state).workstations.row(caller)?.is_retired == true { fails }
+
+  workstations.check_active(state, caller)
   workstations.hear_from(edit state, caller, now)
   match command {
     :register(asset) => {

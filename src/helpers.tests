@@ -1,5 +1,6 @@
 // Runs requests against a plain State, as talk.stet does against the stored one.
 import ./commands
+import ./orders
 import ./protocol
 import ./queries
 import ./state { State }
@@ -44,6 +45,7 @@ pub fn id_in(reply: Str) -> Text {
 fn respond(edit state: State, caller: Str, line: Str, new_id: Str) -> Text {
   match protocol.parse(line) {
     :command(command) => commands.run(edit state, caller, command, new_id, Clock.now())
+    :order(order) => orders.run(edit state, order)
     :query(query) => queries.run(state, query)
   }
 }

@@ -78,7 +78,10 @@ test "nothing is done for a caller without a valid token" {
 }
 
 test "each role is kept to its own commands" {
-  with_server(() => { expect send("operator", "REGISTER frame") == "ERR forbidden" })
+  with_server(() => {
+    expect send("operator", "REGISTER frame") == "ERR forbidden"
+    expect send("ann", "RETIRE bo") == "ERR forbidden"
+  })
 }
 
 test "the server doesn't start if a caller's name or role is wrong" {
@@ -101,5 +104,15 @@ test "a workstation keeps its references through a year of silence and a restart
     start([])
     reconnect()
     expect send("operator", "REFERENCES ann") == "OK 1\nhold {id} ann frame"
+  })
+}
+
+test "a retired workstation is refused on its open connection, and after a restart" {
+  with_server(() => {
+    expect send("operator", "RETIRE ann") == "OK 0"
+    expect send("ann", "UNUSED") == "ERR retired"
+    power_loss()
+    start([])
+    expect send("ann-again", "AUTH {token_of("ann")}") == "ERR retired"
   })
 }

@@ -2,7 +2,7 @@
 import ./names { AssetName, Id, WorkstationName }
 import ./rejection { Rejection }
 
-pub type Request = command(Command) | query(Query)
+pub type Request = command(Command) | order(Order) | query(Query)
 
 // A change that a workstation asks for.
 pub type Command =
@@ -14,6 +14,9 @@ pub type Command =
   | decline(id: Id)
   | link(source: AssetName, target: AssetName)
   | unlink(source: AssetName, target: AssetName, id: Id)
+
+// A change that an operator asks for.
+pub type Order = retire(workstation: WorkstationName)
 
 // A question that anyone who has signed in may ask.
 pub type Query =
@@ -35,6 +38,7 @@ pub fn parse(line: [u8]) -> Request {
     ["LINK", source, target] => :command(:link(parse_asset(source), parse_asset(target)))
     ["UNLINK", source, target, id] =>
       :command(:unlink(parse_asset(source), parse_asset(target), parse_id(id)))
+    ["RETIRE", name] => :order(:retire(parse_workstation(name)))
     ["WORKSTATIONS"] => :query(:workstations)
     ["REFERENCES", name] => :query(:references(parse_workstation(name)))
     ["LINKS", asset] => :query(:links(parse_asset(asset)))

@@ -20,7 +20,8 @@ pub fn run(state: State, query: Query) -> Text {
 fn list_workstations(state: State) -> List<Text> {
   state.workstations.all().to_list().map(((name, workstation)) => {
     last_heard = workstation.last_heard.map(moment => "{moment}") else "never"
-    "{name} {state.references.count_under(name)} {last_heard}"
+    status = if workstation.is_retired { "retired" } else { "active" }
+    "{name} {status} {state.references.count_under(name)} {last_heard}"
   })
 }
 

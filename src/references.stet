@@ -57,7 +57,7 @@ pub fn pass(
   }
 
   check_holds(state, sender, asset)
-  _ = workstations.find(state, recipient)
+  workstations.check_active(state, recipient)
   if state.references.count_by(it => it.sender, sender) >= max_handoffs_each {
     fail Rejection.quota
   }

@@ -7,6 +7,7 @@ pub type Rejection =
   | invalid       // An argument is malformed.
   | exists        // An asset already has that name.
   | missing       // There's no such asset or workstation.
+  | retired       // The caller, or the colleague that it names, has been retired.
   | stale         // The id isn't in use, or isn't the caller's. Nothing was changed.
   | not_held      // The caller has no confirmed reference to the asset.
   | unconfirmed   // The id is of a handoff, which has to be confirmed or declined.

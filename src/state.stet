@@ -5,7 +5,7 @@ import ./names { AssetName, Id, WorkstationName }
 
 // `last_heard` is when the server last accepted a change from it. That's only for operators to
 // read, and nothing expires.
-pub data Workstation { last_heard: Moment? = none }
+pub data Workstation { is_retired: Bool = false, last_heard: Moment? = none }
 
 // The server knows nothing about an asset's file but its name, which is the row's key.
 pub data Asset {}
@@ -60,6 +60,12 @@ pub State is saved_state.Stored {
       asset => after.assets.has(asset),
     )
     tx.guard_rule("a new reference is to an asset in the catalog", references_have_assets)
+
+    retirement_is_final = after.workstations.all_old_rows(
+      before.workstations,
+      workstation => not workstation.is_retired,
+    )
+    tx.guard_rule("a retired workstation stays as it is", retirement_is_final)
 
     links_have_assets = after.links.all_changes(before.links, (key, _, link) => {
       link is none or (after.assets.has(key.0) and after.assets.has(key.1))

@@ -10,6 +10,7 @@ import server/saved_state
 import server/slots
 import ./access { Caller, Roster }
 import ./commands
+import ./orders
 import ./protocol { Query }
 import ./queries
 import ./rejection { Rejection }
@@ -32,7 +33,7 @@ pub const options: listener.Options = listener.Options {
 pub fn handle_connection(edit connection: listener.Connection, roster: Roster) {
   connection.mark_idle()
   first_line = connection.read_line(max_line_size)
-  caller = roster.sign_in(connection.socket, first_line) catch reason {
+  caller = roster.sign_in(database.state(), connection.socket, first_line) catch reason {
     return connection.send("ERR {reason.name}\n")
   }
 
@@ -50,10 +51,22 @@ pub fn handle_connection(edit connection: listener.Connection, roster: Roster) {
 }
 
 fn respond(edit connection: listener.Connection, caller: Caller, line: [u8]) {
-  match protocol.parse(line) {
+  request = protocol.parse(line)
+  caller.check_active(database.state())  // A connection can outlive its workstation.
+  match request {
     :command(command) => {
       :workstation(name) = caller else fail Rejection.forbidden
       reply = save((state, tx) => commands.run(edit state, name, command, tx.new_id(), tx.now))
+      connection.send("{reply}\n")
+    }
+    :order(order) => {
+      :operator(name) = caller else fail Rejection.forbidden
+      reply = save((state, tx) => {
+        tx.allow_when_full()  // Orders are how an operator makes room.
+        tx.log_after_commit("{name} ordered {order}")
+        orders.run(edit state, order)
+      })
+
       connection.send("{reply}\n")
     }
     :query(query) => slots.run_when_free(

@@ -14,8 +14,17 @@ pub fn find(state: State, name: WorkstationName) -> Workstation {
   state.workstations.get(name) else fail Rejection.missing
 }
 
+pub fn check_active(state: State, name: WorkstationName) {
+  if find(state, name).is_retired { fail Rejection.retired }
+}
+
 pub fn hear_from(edit state: State, name: WorkstationName, now: Moment) {
-  var workstation = find(state, name)
-  workstation.last_heard = now
-  state.workstations.put(name, workstation)
+  state.workstations.put(name, Workstation { ..find(state, name), last_heard: now })
+}
+
+// Ends a workstation's references and the handoffs that were on their way to it, and returns how
+// many there were. The handoffs that it sent stay, because those may still arrive.
+pub fn retire(edit state: State, name: WorkstationName) -> Size {
+  state.workstations.put(name, Workstation { ..find(state, name), is_retired: true })
+  state.references.remove_range(:under(name)).size
 }

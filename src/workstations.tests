@@ -3,6 +3,31 @@ import ./helpers { Studio }
 test "the workstations are listed with their references and when they were last heard from" {
   var studio = Studio()
   studio.create("bo", "REGISTER frame")
-  expect studio.list("WORKSTATIONS") == ["ann 0 never", "bo 1 {Clock.now()}", "cy 0 never"]
+  expect studio.list("WORKSTATIONS")
+    == ["ann active 0 never", "bo active 1 {Clock.now()}", "cy active 0 never"]
   expect studio.send("ann", "REFERENCES di") == "ERR missing"
+}
+
+test "retiring a workstation ends its references and the handoffs to it, but not those from it" {
+  var studio = Studio()
+  for name in ["own", "sent"] { studio.create("ann", "REGISTER {name}") }
+  outgoing = studio.create("ann", "PASS sent bo")
+  bos = studio.create("bo", "REGISTER incoming")
+  studio.create("bo", "PASS incoming ann")
+  expect studio.send("bo", "RELEASE {bos}") == "OK"
+
+  expect studio.send("operator", "RETIRE ann") == "OK 3"
+  expect studio.list("UNUSED") == ["incoming", "own"]
+  expect studio.send("bo", "CONFIRM {outgoing}") == "OK"
+  expect studio.send("operator", "RETIRE ann") == "OK 0"
+  expect studio.send("operator", "RETIRE di") == "ERR missing"
+}
+
+test "a retired workstation gets no more references" {
+  var studio = Studio()
+  studio.create("bo", "REGISTER frame")
+  expect studio.send("operator", "RETIRE ann") == "OK 0"
+  expect studio.send("ann", each("HOLD frame", "REGISTER scan")) == "ERR retired"
+  expect studio.send("bo", "PASS frame ann") == "ERR retired"
+  expect studio.list("WORKSTATIONS")[0] == "ann retired 0 never"
 }

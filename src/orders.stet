@@ -1,0 +1,16 @@
+// An operator's orders. Each edits a draft of the State, which is discarded if it's rejected.
+import ./protocol { Order }
+import ./state { ReferenceKey, State }
+import ./workstations
+
+// Returns the reply.
+pub fn run(edit state: State, order: Order) -> Text {
+  // **Silence.** The only order that touches a reference is the one to retire its workstation.
+  claim every key: ReferenceKey {
+    state.references.row(key) == (old state).references.row(key) or order == :retire(key.0)
+  }
+
+  match order {
+    :retire(name) => "OK {workstations.retire(edit state, name)}"
+  }
+}
