@@ -6,11 +6,13 @@ import ./state { Asset, State }
 const max_assets = 1_000_000
 
 pub fn register(edit state: State, asset: AssetName) {
+  if state.condemned.has(asset) { fail Rejection.condemned }
   if state.assets.has(asset) { fail Rejection.exists }
   if state.assets.size() >= max_assets { fail Rejection.quota }
   state.assets.insert(asset, Asset {})
 }
 
 pub fn check_present(state: State, asset: AssetName) {
+  if state.condemned.has(asset) { fail Rejection.condemned }
   if not state.assets.has(asset) { fail Rejection.missing }
 }

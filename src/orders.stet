@@ -1,4 +1,5 @@
 // An operator's orders. Each edits a draft of the State, which is discarded if it's rejected.
+import ./deletion
 import ./protocol { Order }
 import ./state { ReferenceKey, State }
 import ./workstations
@@ -12,5 +13,10 @@ pub fn run(edit state: State, order: Order) -> Text {
 
   match order {
     :retire(name) => "OK {workstations.retire(edit state, name)}"
+    :condemn(asset) => protocol.listing(deletion.condemn(edit state, asset))
+    :forget(asset) => {
+      deletion.forget(edit state, asset)
+      "OK"
+    }
   }
 }

@@ -16,7 +16,10 @@ pub type Command =
   | unlink(source: AssetName, target: AssetName, id: Id)
 
 // A change that an operator asks for.
-pub type Order = retire(workstation: WorkstationName)
+pub type Order =
+  | retire(workstation: WorkstationName)
+  | condemn(asset: AssetName)
+  | forget(asset: AssetName)
 
 // A question that anyone who has signed in may ask.
 pub type Query =
@@ -24,6 +27,7 @@ pub type Query =
   | references(workstation: WorkstationName)
   | links(source: AssetName)
   | unused
+  | condemned
   | why(asset: AssetName)
 
 pub fn parse(line: [u8]) -> Request {
@@ -39,10 +43,13 @@ pub fn parse(line: [u8]) -> Request {
     ["UNLINK", source, target, id] =>
       :command(:unlink(parse_asset(source), parse_asset(target), parse_id(id)))
     ["RETIRE", name] => :order(:retire(parse_workstation(name)))
+    ["CONDEMN", asset] => :order(:condemn(parse_asset(asset)))
+    ["FORGET", asset] => :order(:forget(parse_asset(asset)))
     ["WORKSTATIONS"] => :query(:workstations)
     ["REFERENCES", name] => :query(:references(parse_workstation(name)))
     ["LINKS", asset] => :query(:links(parse_asset(asset)))
     ["UNUSED"] => :query(:unused)
+    ["CONDEMNED"] => :query(:condemned)
     ["WHY", asset] => :query(:why(parse_asset(asset)))
     else => fail Rejection.syntax
   }

@@ -13,6 +13,7 @@ pub fn run(state: State, query: Query) -> Text {
     :references(name) => protocol.listing(list_references(state, name))
     :links(source) => protocol.listing(list_links(state, source))
     :unused => protocol.listing(reach.unused(state))
+    :condemned => protocol.listing(state.condemned.all().keys())
     :why(asset) => protocol.listing(list_reasons(state, asset))
   }
 }

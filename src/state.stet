@@ -45,6 +45,9 @@ pub data State {
   references: store.Table<ReferenceKey, Reference, store.InMemory, ReferenceIndexes> =
     store.Table(),
   links: store.Table<LinkKey, Link, store.InMemory, LinkIndexes> = store.Table(),
+
+  // These have left the catalog in `assets`, and their files are being removed.
+  condemned: store.Table<AssetName, Asset> = store.Table(),
 }
 
 pub State is store.Tables
@@ -72,5 +75,14 @@ pub State is saved_state.Stored {
     })
 
     tx.guard_rule("a new link is between assets in the catalog", links_have_assets)
+
+    nothing_dangles = after.assets.all_changes(before.assets, (name, _, asset) => {
+      asset is not none
+        or (after.references.count_by(it => it.asset, name) == 0
+          and after.links.count_by(it => it.target, name) == 0
+          and after.links.count_under(name) == 0)
+    })
+
+    tx.guard_rule("an asset leaves the catalog only with no references or links", nothing_dangles)
   }
 }

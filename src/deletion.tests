@@ -1,0 +1,46 @@
+import ./helpers { Studio }
+
+// A scene and a scan use each other, and the scan uses a frame. Nobody holds any of them.
+fn studio_with_abandoned_scene() -> Studio {
+  var studio = Studio()
+  ids = ["scene", "scan", "frame"].map(name => studio.create("ann", "REGISTER {name}"))
+  for ends in ["scene scan", "scan scene", "scan frame"] { studio.create("ann", "LINK {ends}") }
+  for id in ids { expect studio.send("ann", "RELEASE {id}") == "OK" }
+
+  studio
+}
+
+test "an asset that's picked up after it was listed can't be condemned" {
+  var studio = studio_with_abandoned_scene()
+  expect studio.list("UNUSED") == ["frame", "scan", "scene"]
+  studio.create("bo", "HOLD scene")
+  expect studio.send("operator", "CONDEMN frame") == "ERR in_use"
+  expect studio.send("operator", "FORGET frame") == "ERR not_condemned"
+  expect studio.list("CONDEMNED") == []
+}
+
+test "an asset is condemned along with those that use it, but not those that it uses" {
+  var studio = studio_with_abandoned_scene()
+  expect studio.list("CONDEMN scene") == ["scene", "scan"]
+  expect studio.list("CONDEMNED") == ["scan", "scene"]
+  expect studio.list("UNUSED") == ["frame"]
+  expect studio.list("CONDEMN frame") == ["frame"]
+}
+
+test "nobody can start to depend on a condemned asset" {
+  var studio = studio_with_abandoned_scene()
+  studio.create("bo", "REGISTER trailer")
+  expect studio.list("CONDEMN frame") == ["frame", "scan", "scene"]
+  request = each("HOLD scene", "LINK trailer frame", "PASS scan cy", "REGISTER frame", "WHY frame")
+  expect studio.send("bo", request) == "ERR condemned"
+}
+
+test "a forgotten name can be registered again, and has none of its old links" {
+  var studio = studio_with_abandoned_scene()
+  _ = studio.list("CONDEMN scan")
+  expect studio.send("operator", "FORGET scan") == "OK"
+  expect studio.send("bo", "HOLD scan") == "ERR missing"
+  studio.create("bo", "REGISTER scan")
+  expect studio.list("LINKS scan") == []
+  expect studio.send("operator", "FORGET scan") == "ERR not_condemned"
+}
