@@ -19,9 +19,8 @@ pub fn condemn(edit state: State, asset: AssetName) -> List<AssetName> {
     }
   }
 
-  claim if succeeds {
-    result.has(asset) and every member in result { state.condemned.row(member) is not none }
-  }
+  claim if succeeds { result.has(asset) and has_moved(old state, state, result) }
+  claim if succeeds and (old state).is_intact() { state.is_intact() }
 
   assets.check_present(state, asset)
   :abandoned(group) = chains.explain(state, asset) else fail Rejection.in_use

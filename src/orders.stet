@@ -1,7 +1,7 @@
 // An operator's orders. Each edits a draft of the State, which is discarded if it's rejected.
 import ./deletion
 import ./protocol { Order }
-import ./state { ReferenceKey, State }
+import ./state { LinkKey, ReferenceKey, State }
 import ./workstations
 
 // Returns the reply.
@@ -10,6 +10,13 @@ pub fn run(edit state: State, order: Order) -> Text {
   claim every key: ReferenceKey {
     state.references.row(key) == (old state).references.row(key) or order == :retire(key.0)
   }
+
+  // No order removes a link from an asset that stays in the catalog.
+  claim every key: LinkKey {
+    state.links.row(key) == (old state).links.row(key) or state.assets.row(key.0) is none
+  }
+
+  claim if succeeds and (old state).is_intact() { state.is_intact() }
 
   match order {
     :retire(name) => "OK {workstations.retire(edit state, name)}"

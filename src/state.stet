@@ -52,6 +52,21 @@ pub data State {
 
 pub State is store.Tables
 
+// No reference or link involves an asset that has been condemned or forgotten.
+pub spec fn State.is_intact(self) -> Bool {
+  (every key: ReferenceKey {
+    if @references.row(key) is some(reference) { @assets.row(reference.asset) is not none }
+  })
+    and (every key: LinkKey {
+      if @links.row(key) is not none {
+        @assets.row(key.0) is not none and @assets.row(key.1) is not none
+      }
+    })
+    and every name: AssetName { @assets.row(name) is none or @condemned.row(name) is none }
+}
+
+pub proof fn new_state_is_intact() { claim State {}.is_intact() }
+
 pub const database = saved_state.Database<State>.new()
 
 pub State is saved_state.Stored {
@@ -84,5 +99,10 @@ pub State is saved_state.Stored {
     })
 
     tx.guard_rule("an asset leaves the catalog only with no references or links", nothing_dangles)
+
+    // Every change has to prove this, apart from the tests that break a rule on purpose.
+    if not tx.skips_proof {
+      proved require if before.is_intact() { after.is_intact() }
+    }
   }
 }
