@@ -1,8 +1,9 @@
 // These tests run the real main on a simulated network, disk and clock.
+import tasks
 import server/scenarios {
-  checkpoint, close, power_loss, send_sigterm, move_clock, start, wait, write_bytes,
+  checkpoint, close, power_loss, send_sigterm, set_disk_fault, move_clock, start, wait, write_bytes,
 }
-import ./helpers { id_in }
+import ./helpers { id_in, lines_in }
 
 with scenarios
 
@@ -114,5 +115,114 @@ test "a retired workstation is refused on its open connection, and after a resta
     power_loss()
     start([])
     expect send("ann-again", "AUTH {token_of("ann")}") == "ERR retired"
+  })
+}
+
+// ## Races
+
+// Sends each request from its own connection at once, in a different order in each run.
+fn race(requests: [(Str, Str)]) -> List<Text> {
+  simulate(only: [], () => tasks.map(requests, ((caller, request)) => send(caller, request)))
+}
+
+fn register_unused(asset: Str) {
+  expect send("ann", "RELEASE {id_in(send("ann", "REGISTER {asset}"))}") == "OK"
+}
+
+test "when an asset is picked up just as it's condemned, exactly one of the two succeeds" {
+  pick_up = each("HOLD frame", "LINK scene frame")
+  with_server(() => {
+    register_unused("frame")
+    _ = id_in(send("bo", "REGISTER scene"))
+    replies = race([("bo", pick_up), ("operator", "CONDEMN frame")])
+    expect replies == ["ERR condemned", "OK 1\nframe"]
+      or (replies[0].starts_with("OK ") and replies[1] == "ERR in_use")
+  })
+}
+
+test "an asset is never unused while the sender's release races with the receipt" {
+  with_server(() => {
+    own = id_in(send("ann", "REGISTER frame"))
+    handoff = id_in(send("ann", "PASS frame bo"))
+    replies = race([
+      ("ann", "RELEASE {own}"),
+      ("bo", "CONFIRM {handoff}"),
+      ("cy", "UNUSED"),
+      ("operator", "CONDEMN frame"),
+    ])
+    expect replies == ["OK", "OK", "OK 0", "ERR in_use"]
+  })
+}
+
+test "requests that race with a retirement leave the retired workstation nothing" {
+  with_server(() => {
+    _ = id_in(send("ann", "REGISTER frame"))
+    replies = race([("ann", "PASS frame bo"), ("bo", "HOLD frame"), ("operator", "RETIRE bo")])
+    expect replies[2] == "OK {replies[..2].count(reply => reply != "ERR retired")}"
+    expect send("operator", "REFERENCES bo") == "OK 0"
+  })
+}
+
+// ## Failures
+
+test "a release from before a power cut can't cancel a newer reference, even if the clock goes back" {
+  with_server(() => {
+    older = id_in(send("ann", "REGISTER frame"))
+    expect send("ann", "RELEASE {older}") == "OK"
+    power_loss()
+    move_clock(-1h)
+    start([])
+    reconnect()
+    newer = id_in(send("ann", "HOLD frame"))
+    expect send("ann", "RELEASE {older}") == "ERR stale"
+    expect send("ann", "WHY frame") == "OK 1\nhold {newer} ann frame"
+  })
+}
+
+test "whatever fails during a handoff, the asset is kept and each answered step is saved" {
+  with_server(() => {
+    own = id_in(send("ann", "REGISTER frame"))
+    (passed, released) = simulate(() => {
+      reply = send("ann", "PASS frame bo")
+      (reply, reply.starts_with("OK ") and send("ann", "RELEASE {own}") == "OK")
+    })
+
+    power_loss()
+    start([])
+    expect send("reader", "AUTH {token_of("operator")}") == "OK"
+    expect send("reader", "UNUSED") == "OK 0"
+    lines = lines_in(send("reader", "REFERENCES ann"))
+    if passed.starts_with("OK ") { expect lines.has("handoff {id_in(passed)} ann bo frame") }
+    if passed == "ERR unsaved" { expect lines == ["hold {own} ann frame"] }
+    if released { expect lines.size == 1 }
+  })
+}
+
+test "whatever fails, a group is condemned whole or not at all" {
+  with_server(() => {
+    register_unused("frame")
+    scene = id_in(send("ann", "REGISTER scene"))
+    _ = id_in(send("ann", "LINK scene frame"))
+    expect send("ann", "RELEASE {scene}") == "OK"
+    reply = simulate(() => send("operator", "CONDEMN frame"))
+
+    expect send("reader", "AUTH {token_of("operator")}") == "OK"
+    both = "OK 2\nframe\nscene"
+    listings = [send("reader", "CONDEMNED"), send("reader", "UNUSED")]
+    expect listings == [both, "OK 0"]
+      or (listings == ["OK 0", both] and not reply.starts_with("OK"))
+  })
+}
+
+test "a release that can't be saved doesn't make an asset unused" {
+  with_server(() => {
+    id = id_in(send("ann", "REGISTER frame"))
+    set_disk_fault(:full)
+    expect send("ann", "RELEASE {id}") == "ERR unsaved"
+    expect send("operator", "UNUSED") == "OK 0"
+
+    set_disk_fault(:ok)
+    expect send("ann", "RELEASE {id}") == "OK"
+    expect send("operator", "UNUSED") == "OK 1\nframe"
   })
 }
