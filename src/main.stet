@@ -19,6 +19,10 @@ data Options is cli.Cli {
   tokens: cli.File,  // a line for each caller: its name, 0 (workstation) or 1 (operator), its token
 }
 
+// A group whose assets refer to each other has to be condemned in one change, however large it is.
+// The quotas bound its size.
+const store_options: saved_state.Options = saved_state.Options { max_change_bytes: system.no_limit }
+
 fn serve(address: net.Address, roster: Roster) {
   has_listened = listener.serve(
     address.host,
@@ -35,7 +39,7 @@ fn main() {
   system.private_file_modes()  // so that this machine's other users can't read what it saves
   options = cli.read<Options>("keeper")
   roster = access.read_roster(options.tokens.path())
-  with saved_state.Store = database.open_in(options.data.path()) {
+  with saved_state.Store = database.open_in(options.data.path(), store_options) {
     database.change(
       rules.no_caller(),
       (state, _) => workstations.enroll(edit state, roster.workstations),

@@ -92,10 +92,7 @@ pub State is saved_state.Stored {
     tx.guard_rule("a new link is between assets in the catalog", links_have_assets)
 
     nothing_dangles = after.assets.all_changes(before.assets, (name, _, asset) => {
-      asset is not none
-        or (after.references.count_by(it => it.asset, name) == 0
-          and after.links.count_by(it => it.target, name) == 0
-          and after.links.count_under(name) == 0)
+      asset is not none or was_detached(before, after, name)
     })
 
     tx.guard_rule("an asset leaves the catalog only with no references or links", nothing_dangles)
@@ -105,4 +102,14 @@ pub State is saved_state.Stored {
       proved require if before.is_intact() { after.is_intact() }
     }
   }
+}
+
+// Returns whether all the references and links that an asset had are gone. It walks the indexes of
+// `before`, since counting in one that has just lost many rows takes time for each of them.
+fn was_detached(before: State, after: State, asset: AssetName) -> Bool {
+  references = before.references.all_with_key(it => it.asset, asset).keys()
+  links = before.links.all().under(asset).keys()
+    + before.links.all_with_key(it => it.target, asset).keys()
+  not references.any(key => after.references.has(key))
+    and not links.any(key => after.links.has(key))
 }

@@ -1,0 +1,137 @@
+#!/usr/bin/env python3
+"""Takes the built server through a whole production, with the longest names and one long chain.
+
+The test runner sets PROGRAM and PORT. slow/largest.sh raises ASSETS until every quota is reached.
+"""
+import os
+import socket
+import subprocess
+import threading
+import time
+from concurrent.futures import ThreadPoolExecutor
+from contextlib import contextmanager
+
+MAX_ASSETS, MAX_REFERENCES, MAX_HANDOFFS = 1_000_000, 250_000, 10_000
+ASSETS = int(os.environ.get("ASSETS", 10_000))
+PORT = int(os.environ["PORT"])
+CAMERAS = [f"camera-{i}" for i in range(50)]
+FRAMES = [f"frames/{i:0248}" for i in range(ASSETS)]
+
+
+def token(name):
+    return f"a-token-just-for-{name}"
+
+
+def send_all(caller, requests):
+    """Sends the requests on one connection without waiting, and returns every line of the replies."""
+    with socket.create_connection(("127.0.0.1", PORT), timeout=300) as connection:
+        def write():
+            for request in [f"AUTH {token(caller)}", *requests, "end"]:
+                connection.sendall(f"{request}\n".encode())
+
+        threading.Thread(target=write, daemon=True).start()
+        lines = [line.rstrip("\n") for line in connection.makefile()]
+    assert lines[0] == "OK" and lines[-1] == "ERR syntax", lines[-1:]
+    return lines[1:-1]
+
+
+def send(caller, request):
+    return send_all(caller, [request])
+
+
+def create_all(caller, requests):
+    replies = send_all(caller, requests)
+    rejections = {reply for reply in replies if not reply.startswith("OK ")}
+    assert len(replies) == len(requests) and not rejections, rejections
+    return [reply[3:] for reply in replies]
+
+
+def create_together(callers, requests):
+    """Deals the requests out to the callers in turn, and has them all send at once."""
+    shares = [requests[i::len(callers)] for i in range(len(callers))]
+    with ThreadPoolExecutor(len(callers)) as pool:
+        list(pool.map(create_all, callers, shares))
+
+
+@contextmanager
+def step(title):
+    began = time.monotonic()
+    yield
+    print(f"{time.monotonic() - began:7.2f} s  {title}", flush=True)
+
+
+@contextmanager
+def running_server():
+    flags = ["--listen", f"127.0.0.1:{PORT}", "--data", "data", "--tokens", "tokens"]
+    with subprocess.Popen([os.environ["PROGRAM"], *flags], stdout=subprocess.PIPE) as server:
+        try:
+            with step("start"):
+                assert server.stdout.readline().startswith(b"listening on")
+            yield server
+        finally:
+            server.kill()
+
+
+def shoot():
+    with step(f"register {ASSETS} frames"):
+        create_together(CAMERAS, [f"REGISTER {frame}" for frame in FRAMES])
+    with step("link each to both of its neighbors"):
+        for neighbors in (FRAMES[1:] + FRAMES[-1:], FRAMES[:1] + FRAMES[:-1]):
+            create_together(CAMERAS, [f"LINK {a} {b}" for a, b in zip(FRAMES, neighbors)])
+
+
+def reach_quotas():
+    hoarders = ["hoarder"] * 50
+    with step("reach the quotas"):
+        create_all("hoarder", [f"HOLD {FRAMES[0]}"])
+        create_together(hoarders, [f"PASS {FRAMES[0]} camera-0"] * MAX_HANDOFFS)
+        assert send("hoarder", f"PASS {FRAMES[0]} editor") == ["ERR quota"]
+        if ASSETS == MAX_ASSETS:
+            assert send("editor", "REGISTER one-more") == ["ERR quota"]
+            assert send("hoarder", f"LINK {FRAMES[0]} {FRAMES[9]}") == ["ERR quota"]
+            create_all("hoarder", [f"LINK {FRAMES[0]} {FRAMES[1]}"])
+            create_together(hoarders, [f"HOLD {FRAMES[0]}"] * (MAX_REFERENCES - 1))
+            assert send("hoarder", f"HOLD {FRAMES[0]}") == ["ERR quota"]
+            assert len(send("operator", "REFERENCES hoarder")) == 1 + MAX_REFERENCES + MAX_HANDOFFS
+
+
+def clean_up(last_reference):
+    with step("retire all but the editor"):
+        create_all("operator", [f"RETIRE {name}" for name in [*CAMERAS, "hoarder"]])
+    with step("list nothing"):
+        assert send("operator", "UNUSED") == ["OK 0"]
+    with step("show the longest chain"):
+        chain = send("operator", f"WHY {FRAMES[-1]}")
+    assert chain[1] == f"hold {last_reference} editor {FRAMES[0]}"
+    assert [line.split()[-1] for line in chain[1:]] == FRAMES
+    with step("refuse to condemn its far end"):
+        assert send("operator", f"CONDEMN {FRAMES[-1]}") == ["ERR in_use"]
+
+    assert send("editor", f"RELEASE {last_reference}") == ["OK"]
+    for request in ("UNUSED", f"CONDEMN {FRAMES[0]}", "CONDEMNED"):
+        with step(f"{request.split()[0]} with every frame"):
+            reply = send("operator", request)
+        assert reply == [f"OK {ASSETS}", *FRAMES], reply[0]
+    assert send("operator", f"FORGET {FRAMES[0]}") == ["OK"]
+
+
+def main():
+    with open("tokens", "w") as file:
+        for name in [*CAMERAS, "editor", "hoarder", "operator"]:
+            print(name, int(name == "operator"), token(name), file=file)
+
+    with running_server():  # This one ends by being killed.
+        shoot()
+        reach_quotas()
+        [last_reference] = create_all("editor", [f"HOLD {FRAMES[0]}"])
+
+    with running_server() as server:
+        clean_up(last_reference)
+        server.terminate()
+        assert server.wait(60) == 0
+
+    with running_server():
+        assert send("operator", "CONDEMNED")[1:] == FRAMES[1:]
+
+
+main()
