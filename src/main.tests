@@ -2,6 +2,7 @@
 import tasks
 import server/scenarios {
   checkpoint, close, power_loss, send_sigterm, set_disk_fault, move_clock, start, wait, write_bytes,
+  write_bytes_until,
 }
 import ./helpers { id_in, lines_in }
 
@@ -118,6 +119,22 @@ test "a retired workstation is refused on its open connection, and after a resta
   })
 }
 
+test "a workstation whose token is taken away keeps its references until it's retired" {
+  with_server(() => {
+    id = id_in(send("ann", "REGISTER frame"))
+    send_sigterm()
+    scenarios.write_file("tokens", tokens_file([("operator", 1)]))
+    start([])
+    expect send("ann-again", "AUTH {token_of("ann")}") == "ERR unauthorized"
+
+    close("operator")
+    sign_in("operator")
+    expect send("operator", "WHY frame") == "OK 1\nhold {id} ann frame"
+    expect send("operator", "RETIRE ann") == "OK 1"
+    expect send("operator", "UNUSED") == "OK 1\nframe"
+  })
+}
+
 // ## Races
 
 // Sends each request from its own connection at once, in a different order in each run.
@@ -224,5 +241,32 @@ test "a release that can't be saved doesn't make an asset unused" {
     set_disk_fault(:ok)
     expect send("ann", "RELEASE {id}") == "OK"
     expect send("operator", "UNUSED") == "OK 1\nframe"
+  })
+}
+
+test "a line that's cut off isn't taken for a request about a shorter name" {
+  with_server(() => {
+    register_unused("frame1")
+    _ = write_bytes("operator", "CONDEMN frame1", 1s)
+    close("operator")
+    wait(1s)
+    expect send("ann", "CONDEMNED") == "OK 0"
+  })
+}
+
+test "a client that stops reading holds up no change, and its own machine's queries only for a while" {
+  with_server(() => {
+    _ = id_in(send("ann", "REGISTER {"x".repeat(255)}"))
+
+    // The slow disk delays the replies until Ann has stopped listening for them.
+    set_disk_fault(:slow(1s))
+    _ = write_bytes("ann", "REGISTER scan\n" + "REFERENCES ann\n".repeat(2_000), 100ms)
+    wait(5s)
+    set_disk_fault(:ok)
+
+    _ = id_in(send("bo", "REGISTER frame"))
+    expect write_bytes("bo", "UNUSED\n", 40s).bytes() == "ERR busy\n"
+    wait(2m)
+    expect send("bo", "UNUSED") == "OK 0"
   })
 }
