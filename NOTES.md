@@ -16,3 +16,15 @@ SPEC.md is silent on these. Each has the answer that's least likely to lose a fi
 5. The chain that's shown for an asset is really there, from a workstation or a handoff to that asset.
 6. Once an operator has been told to remove a file, nobody can start to depend on it.
 7. What the server has answered with OK survives a crash or a power cut.
+
+## Other rules
+- Names are compared byte for byte, so on a disk that ignores case, workstations have to agree on one spelling.
+- A link describes its source's file, and belongs to no workstation. It outlasts the retirement of the one that made it, and any that holds the source may remove it.
+- Declaring a link again gives it a new id, and the old one becomes stale.
+- A handoff keeps its asset alive, but its recipient has to confirm it before passing it on, changing its links or releasing it.
+- A workstation may pass an asset to itself, as from one of its programs to another.
+- Handoffs to a workstation count among its references, but being at that quota only stops it from holding or registering more.
+- Confirming a handoff or retiring a workstation a second time succeeds, and changes no reference.
+- Condemning can't be undone. To keep the file, forget the asset, and register it and its links again.
+- A listing shows one moment's saved state. Four are served at a time, and one for each address. A query that waits 30 seconds for its turn gets `ERR busy`.
+- An order that's carried out is logged with its operator's name.
