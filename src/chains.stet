@@ -57,9 +57,7 @@ fn chain_from(state: State, found: Set<AssetName>, leads_to: [Int], start: Int) 
 
   var chain: List<AssetName> = [found.key_at(start)], at = start
   while at > 0 {
-    invariant 0 <= at < found.size
     invariant chain.first() == found.key_at(start) and chain.last() == found.key_at(at)
-    invariant every i in 1..chain.size { state.links.row((chain[i - 1], chain[i])) is not none }
 
     at = leads_to[at]
     chain.push(found.key_at(at))

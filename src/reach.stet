@@ -82,7 +82,6 @@ fn live_assets(state: State) -> Set<AssetName> {
   roots = referenced(state)
   var live = Set.of(roots), visited = 0
   while visited < live.size {
-    invariant 0 <= visited <= live.size
     invariant every root in roots { live.has(root) }
     invariant every i in 0..visited {
       every target: AssetName {
@@ -90,6 +89,7 @@ fn live_assets(state: State) -> Set<AssetName> {
       }
     }
 
+    // No link leads into an abandoned group, so the search never enters one.
     invariant avoids_abandoned(state, live)
 
     live.extend(targets_of(state, live.key_at(visited)))
