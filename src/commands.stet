@@ -1,10 +1,10 @@
 // A workstation's commands. Each edits a draft of the State, which is discarded if it's rejected.
 import ./assets
 import ./links
-import ./names { Id, WorkstationName }
+import ./names { AssetName, Id, WorkstationName }
 import ./protocol { Command }
 import ./references
-import ./state { LinkKey, ReferenceKey, State }
+import ./state { Link, LinkKey, Reference, ReferenceKey, State }
 import ./workstations
 
 // Returns the reply. `new_id` has never been used, and names whatever the command creates.
@@ -16,10 +16,13 @@ pub fn run(
   now: Moment,
 ) -> Text {
   // **Late releases.** Whatever a workstation sends, and whenever it arrives, the only reference
-  // that it can end is its own one with the very id that it gives.
+  // that it can end or change is its own one with the very id that it gives.
   claim every key: ReferenceKey {
     if (old state).references.row(key) is some(reference) {
-      state.references.row(key)?.asset == reference.asset
+      state.references.row(key) == reference
+        or (key.0 == caller
+          and command == :confirm(key.1)
+          and state.references.row(key) == Reference { ..reference, status: :held })
         or (key.0 == caller and command == :release(key.1) and reference.status is :held)
         or (key.0 == caller and command == :decline(key.1) and reference.status is not :held)
     }
@@ -30,6 +33,36 @@ pub fn run(
     if (old state).links.row(key) is some(link) {
       state.links.row(key) is not none or command == :unlink(key.0, key.1, link.id)
     }
+  }
+
+  // An accepted command does just what it says, and its reply has the id of what it made.
+  claim if succeeds {
+    every key: ReferenceKey {
+      state.references.row(key) == reference_after(old state, caller, command, new_id, key)
+    }
+  }
+
+  claim if succeeds {
+    every key: LinkKey {
+      state.links.row(key) == link_after(old state, command, new_id, key)
+    }
+  }
+
+  claim if succeeds {
+    every name: AssetName {
+      state.assets.has(name) == ((old state).assets.has(name) or command == :register(name))
+    }
+  }
+
+  claim if succeeds {
+    result == if creates(command) { "OK {new_id}" } else { "OK" }
+  }
+
+  // No command condemns an asset or brings one back, retires a workstation, or speaks for another.
+  claim identical(state.condemned, (old state).condemned)
+  claim every name: WorkstationName {
+    state.workstations.row(name) == (old state).workstations.row(name)
+      or (name == caller and state.workstations.row(name)?.is_retired == false)
   }
 
   claim if (old state).workstations.row(caller)?.is_retired == true { fails }
@@ -71,5 +104,41 @@ pub fn run(
       links.unlink(edit state, caller, source, target, id)
       "OK"
     }
+  }
+}
+
+// ## What each command means
+
+spec fn creates(command: Command) -> Bool {
+  command is :register(_) | :hold(_) | :pass(_, _) | :link(_, _)
+}
+
+spec fn reference_after(
+  before: State,
+  caller: WorkstationName,
+  command: Command,
+  new_id: Id,
+  key: ReferenceKey,
+) -> Reference? {
+  match command {
+    :register(asset) | :hold(asset) if key == (caller, new_id) => Reference { asset, status: :held }
+    :pass(asset, recipient) if key == (recipient, new_id) => Reference {
+      asset,
+      status: :in_transit(caller),
+    }
+    :confirm(id) if key == (caller, id) => Reference {
+      asset: (try before.references.row(key)).asset,
+      status: :held,
+    }
+    :release(id) | :decline(id) if key == (caller, id) => none
+    else => before.references.row(key)
+  }
+}
+
+spec fn link_after(before: State, command: Command, new_id: Id, key: LinkKey) -> Link? {
+  match command {
+    :link(source, target) if key == (source, target) => Link { id: new_id }
+    :unlink(source, target, _) if key == (source, target) => none
+    else => before.links.row(key)
   }
 }
