@@ -1,5 +1,6 @@
 // A workstation's commands. Each edits a draft of the State, which is discarded if it's rejected.
 import ./assets
+import ./ids
 import ./links
 import ./names { AssetName, Id, WorkstationName }
 import ./protocol { Command }
@@ -7,7 +8,7 @@ import ./references
 import ./state { Link, LinkKey, Reference, ReferenceKey, State }
 import ./workstations
 
-// Returns the reply. `new_id` has never been used, and names whatever the command creates.
+// Returns the reply. `new_id` sorts after all earlier ones, and names whatever the command creates.
 pub fn run(
   edit state: State,
   caller: WorkstationName,
@@ -70,6 +71,7 @@ pub fn run(
 
   workstations.check_active(state, caller)
   workstations.hear_from(edit state, caller, now)
+  ids.use_up(edit state, new_id)
   match command {
     :register(asset) => {
       assets.register(edit state, asset)

@@ -196,6 +196,22 @@ test "a release from before a power cut can't cancel a newer reference, even if 
   })
 }
 
+test "ids keep rising after a clock that was years fast is put right" {
+  restarts = each(false, true)
+  with_server(() => {
+    move_clock(24h * 3_650)
+    older = id_in(send("ann", "REGISTER frame"))
+    move_clock(-24h * 3_650)
+    if restarts {
+      send_sigterm()
+      start([])
+      reconnect()
+    }
+
+    expect id_in(send("ann", "HOLD frame")) > older
+  })
+}
+
 test "whatever fails during a handoff, the asset is kept and each answered step is saved" {
   with_server(() => {
     own = id_in(send("ann", "REGISTER frame"))

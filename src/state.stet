@@ -1,6 +1,7 @@
 // The stored data, and the rules that every change to it has to follow.
 import server/saved_state
 import server/store
+import ./ids
 import ./names { AssetName, Id, WorkstationName }
 
 // `last_heard` is when the server last accepted a change from it. That's only for operators to
@@ -48,6 +49,9 @@ pub data State {
 
   // These have left the catalog in `assets`, and their files are being removed.
   condemned: store.Table<AssetName, Asset> = store.Table(),
+
+  // Ids only rise, so this one stands for all that have been used.
+  last_id: Text = "",
 }
 
 pub State is store.Tables
@@ -97,9 +101,13 @@ pub State is saved_state.Stored {
 
     tx.guard_rule("an asset leaves the catalog only with no references or links", nothing_dangles)
 
-    // Every change has to prove this, apart from the tests that break a rule on purpose.
+    kept_ids_fresh = tx.keeps_rule("no id is given twice", ids.are_fresh(before, after))
+    proved require kept_ids_fresh
+
+    // Every change has to prove these, apart from the tests that break a rule on purpose.
     if not tx.skips_proof {
       proved require if before.is_intact() { after.is_intact() }
+      proved require ids.only_rise(before, after)
     }
   }
 }

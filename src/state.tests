@@ -2,15 +2,16 @@
 import ./helpers { Studio }
 
 // Returns whether the rules allow this edit, when Ann holds a scan, an unused scene links to a
-// frame, and Cy has been retired.
+// frame, and Cy has been retired. The change has used up the id "1".
 fn is_allowed(make_edit: fn(edit State)) -> Bool {
   var studio = Studio()
-  ids = ["scan", "scene", "frame", "spare"].map(name => studio.create("ann", "REGISTER {name}"))
+  holds = ["scan", "scene", "frame", "spare"].map(name => studio.create("ann", "REGISTER {name}"))
   studio.create("ann", "LINK scene frame")
-  for id in ids[1..] { expect studio.send("ann", "RELEASE {id}") == "OK" }
+  for id in holds[1..] { expect studio.send("ann", "RELEASE {id}") == "OK" }
   expect studio.send("operator", "RETIRE cy") == "OK 0"
 
   var after = copy studio.state, tx = saved_state.fake_tx("", Moment.epoch())
+  after.last_id = "1"
   make_edit(edit after)
   saved_state.run_rules(studio.state, after, edit tx)
   tx.broken_rule is none
@@ -32,4 +33,17 @@ test "a reference or a link can't involve an asset that isn't in the catalog" {
 
 test "a retirement can't be undone" {
   expect not is_allowed(state => state.workstations.put("cy", Workstation {}))
+}
+
+test "an id can't be given again once its reference has ended, or without being used up" {
+  id: Id = each("00000002", "00000008", "1", "2")  // Ann has released the first.
+  is_fresh = id == "1"
+  reference = Reference { asset: "scene", status: :held }
+  expect is_allowed(state => state.references.put(("ann", id), reference)) == is_fresh
+  expect is_allowed(state => state.links.put(("scan", "frame"), Link { id })) == is_fresh
+  expect is_allowed(state => state.links.put(("scene", "frame"), Link { id })) == is_fresh
+}
+
+test "the ids that have been used can't be forgotten" {
+  expect not is_allowed(state => state.last_id = "")
 }

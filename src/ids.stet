@@ -1,0 +1,57 @@
+// The rule on late releases rests on no id being given twice, even after its reference has ended.
+import ./names { Id, WorkstationName }
+import ./state { LinkKey, State }
+
+// The store promises that each id sorts after the last. If one came round again, a late release
+// could cancel a newer reference, so that promise is checked here.
+pub fn use_up(edit state: State, id: Id) {
+  if id <= state.last_id { panic("the store's ids have gone backward") }
+  state.last_id = id
+}
+
+// Returns whether each id that a change gave sorts after all earlier ones, and has been used up.
+pub fn are_fresh(before: State, after: State) -> Bool {
+  before.last_id <= after.last_id
+    and after.references.all_changes(before.references, (key, earlier, _) => {
+      earlier is not none or before.last_id < key.1 <= after.last_id
+    })
+    and after.links.all_new_values(
+      before.links,
+      link => link.id,
+      id => before.last_id < id <= after.last_id,
+    )
+}
+
+// The change gave this id to a reference or a link.
+spec fn gives(before: State, after: State, id: Id) -> Bool {
+  (any holder: WorkstationName {
+    before.references.row((holder, id)) is none and after.references.row((holder, id)) is not none
+  })
+    or any key: LinkKey {
+      before.links.row(key)?.id != id and after.links.row(key)?.id == id
+    }
+}
+
+// `State.rules` has every change prove this.
+pub spec fn only_rise(before: State, after: State) -> Bool {
+  before.last_id <= after.last_id and every id: Id {
+    if gives(before, after, id) { before.last_id < id <= after.last_id }
+  }
+}
+
+// **No two changes give the same id,** however many others come between them.
+pub proof fn none_is_given_twice(history: [State], first: Int, second: Int, id: Id) {
+  require every i in 1..history.size { only_rise(history[i - 1], history[i]) }
+  require 1 <= first < second < history.size, gives(history[first - 1], history[first], id)
+  claim not gives(history[second - 1], history[second], id)
+
+  last_id_never_falls(history, first, second - 1)
+}
+
+proof fn last_id_never_falls(history: [State], from: Int, to: Int) {
+  require every i in 1..history.size { only_rise(history[i - 1], history[i]) }
+  require 0 <= from <= to < history.size
+  claim history[from].last_id <= history[to].last_id
+
+  if from < to { last_id_never_falls(history, from, to - 1) }
+}
