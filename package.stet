@@ -6,3 +6,8 @@ limits src/main.stet
   may read $BACKUP_SENT, $--tokens
   may edit $--data
   nobody may use saved_state.Tx.skip_proof
+
+  // Only a workstation's own command breaks its silence, and only an operator's order retires it.
+  only src/commands may use src/workstations.hear_from
+  only src/orders may use src/workstations.retire, src/deletion.stet
+  only src/talk may use src/commands.run, src/orders.run

@@ -29,10 +29,12 @@ pub fn run(
     }
   }
 
-  // In the same way, a link ends only by an UNLINK with its latest id.
+  // In the same way, a link ends only by an UNLINK with its latest id, from a holder of its source.
   claim every key: LinkKey {
     if (old state).links.row(key) is some(link) {
-      state.links.row(key) is not none or command == :unlink(key.0, key.1, link.id)
+      state.links.row(key) is not none
+        or (command == :unlink(key.0, key.1, link.id)
+          and references.holds(old state, caller, key.0))
     }
   }
 

@@ -29,9 +29,21 @@ pub fn release(edit state: State, caller: WorkstationName, id: Id) {
   state.references.remove((caller, id))
 }
 
+pub spec fn holds(state: State, holder: WorkstationName, asset: AssetName) -> Bool {
+  any id: Id {
+    state.references.row((holder, id)) == Reference { asset, status: :held }
+  }
+}
+
 pub fn check_holds(state: State, caller: WorkstationName, asset: AssetName) {
+  claim if succeeds { holds(state, caller, asset) }
+
   assets.check_present(state, asset)
   for row in state.references.all_with_key(it => it.asset, asset).under(caller) {
+    prove state.references.row(row.key()) == row.value()
+    prove row.value().asset == asset
+    prove row.key().0 == caller
+    prove state.references.row((caller, row.key().1)) == row.value()
     if row.value().status is :held { return }
   }
 

@@ -3,10 +3,7 @@ import server/saved_state
 import server/store
 import ./ids
 import ./names { AssetName, Id, WorkstationName }
-
-// `last_heard` is when the server last accepted a change from it. That's only for operators to
-// read, and nothing expires.
-pub data Workstation { is_retired: Bool = false, last_heard: Moment? = none }
+import ./workstations { Workstation }
 
 // The server knows nothing about an asset's file but its name, which is the row's key.
 pub data Asset {}
@@ -101,6 +98,16 @@ pub State is saved_state.Stored {
 
     tx.guard_rule("an asset leaves the catalog only with no references or links", nothing_dangles)
 
+    silence_is_safe = after.references.all_changes(before.references, (key, earlier, _) => {
+      earlier is none
+        or after.has_just_heard(key.0, tx.now)
+        or after.workstations.get(key.0)?.is_retired == true
+    })
+
+    kept_silence_is_safe =
+      tx.keeps_rule("a silent workstation keeps its references until it's retired", silence_is_safe)
+    proved require kept_silence_is_safe
+
     kept_ids_fresh = tx.keeps_rule("no id is given twice", ids.are_fresh(before, after))
     proved require kept_ids_fresh
 
@@ -108,8 +115,32 @@ pub State is saved_state.Stored {
     if not tx.skips_proof {
       proved require if before.is_intact() { after.is_intact() }
       proved require ids.only_rise(before, after)
+      proved require only_holders_unlink(before, after, tx.now)
+      proved require if before.is_intact() { none_is_reprieved(before, after) }
     }
   }
+}
+
+fn State.has_just_heard(self, name: WorkstationName, now: Moment) -> Bool {
+  @workstations.get(name)?.last_heard == now
+}
+
+// A link that vanished would lose a file just as a reference would. So while its source stays in
+// the catalog, it only ends on the word of a workstation that holds the source.
+spec fn only_holders_unlink(before: State, after: State, now: Moment) -> Bool {
+  every key: LinkKey {
+    if before.links.has(key) and not after.links.has(key) and after.assets.has(key.0) {
+      any hold: ReferenceKey {
+        before.references.row(hold) == Reference { asset: key.0, status: :held }
+          and after.has_just_heard(hold.0, now)
+      }
+    }
+  }
+}
+
+// A condemned asset has to be forgotten before its name can be in the catalog again.
+spec fn none_is_reprieved(before: State, after: State) -> Bool {
+  every name: AssetName { not (before.condemned.has(name) and after.assets.has(name)) }
 }
 
 // Returns whether all the references and links that an asset had are gone. It walks the indexes of

@@ -32,7 +32,9 @@ test "a reference or a link can't involve an asset that isn't in the catalog" {
 }
 
 test "a retirement can't be undone" {
-  expect not is_allowed(state => state.workstations.put("cy", Workstation {}))
+  expect not is_allowed(
+    state => state.workstations.put("cy", state.workstations.get("bo") else panic("Bo is enrolled"))
+  )
 }
 
 test "an id can't be given again once its reference has ended, or without being used up" {
@@ -46,4 +48,36 @@ test "an id can't be given again once its reference has ended, or without being 
 
 test "the ids that have been used can't be forgotten" {
   expect not is_allowed(state => state.last_id = "")
+}
+
+// Ann was last heard from before this change, and this is her hold on the scan.
+const anns_hold: ReferenceKey = ("ann", "00000001")
+
+test "a silent workstation's reference can't be removed or changed" {
+  expect not is_allowed(state => state.references.remove(anns_hold))
+  changed = each(
+    Reference { asset: "spare", status: :held },
+    Reference { asset: "scan", status: :in_transit("bo") },
+  )
+  expect not is_allowed(state => state.references.put(anns_hold, changed))
+}
+
+test "a reference can end when its own workstation speaks or is retired, but not a colleague" {
+  name: WorkstationName = each("ann", "bo")
+  speaks = each(true, false)
+  can_end = is_allowed(state => {
+    {
+      if speaks {
+        workstations.hear_from(edit state, name, Moment.epoch())
+      } else {
+        _ = workstations.retire(edit state, name)
+      }
+    } catch _ {
+      panic("both are enrolled")
+    }
+
+    state.references.remove(anns_hold)
+  })
+
+  expect can_end == (name == "ann")
 }

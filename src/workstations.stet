@@ -1,10 +1,27 @@
 // The workstations that the server knows. One stays known even if its token is taken away.
+import server/store
 import ./names { WorkstationName }
 import ./rejection { Rejection }
-import ./state { State, Workstation }
+import ./state { State }
+
+// `last_heard` is when the server last accepted a change from it. Nothing expires. The rule on
+// silent workstations goes by these fields, so package.stet limits who may have them set.
+pub type Workstation {
+  pub readonly is_retired: Bool = false,
+  pub readonly last_heard: Moment? = none,
+}
+
+pub Workstation is store.Row
+pub Workstation is Equal
 
 // Adds those that are new.
 pub fn enroll(edit state: State, roster: [WorkstationName]) {
+  // **A restart loses nothing,** even of a workstation that has been left off the roster.
+  claim identical(state, State { ..old state, workstations: state.workstations })
+  claim every name: WorkstationName {
+    if (old state).workstations.row(name) is some(known) { state.workstations.row(name) == known }
+  }
+
   for name in roster {
     if not state.workstations.has(name) { state.workstations.insert(name, Workstation {}) }
   }
