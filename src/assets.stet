@@ -1,14 +1,13 @@
 // The catalog of assets.
 import ./names { AssetName }
+import ./quotas { Quotas }
 import ./rejection { Rejection }
 import ./state { Asset, State }
 
-const max_assets = 1_000_000
-
-pub fn register(edit state: State, asset: AssetName) {
+pub fn register(edit state: State, asset: AssetName, quotas: Quotas) {
   if state.condemned.has(asset) { fail Rejection.condemned }
   if state.assets.has(asset) { fail Rejection.exists }
-  if state.assets.size() >= max_assets { fail Rejection.quota }
+  if state.assets.size() >= quotas.assets { fail Rejection.quota }
   state.assets.insert(asset, Asset {})
 }
 

@@ -4,6 +4,7 @@ import ./ids
 import ./links
 import ./names { AssetName, Id, WorkstationName }
 import ./protocol { Command }
+import ./quotas { Quotas }
 import ./references
 import ./state { Link, LinkKey, Reference, ReferenceKey, State }
 import ./workstations
@@ -15,6 +16,7 @@ pub fn run(
   command: Command,
   new_id: Id,
   now: Moment,
+  quotas: Quotas,
 ) -> Text {
   // **Late releases.** Whatever a workstation sends, and whenever it arrives, the only reference
   // that it can end or change is its own one with the very id that it gives.
@@ -76,12 +78,12 @@ pub fn run(
   ids.use_up(edit state, new_id)
   match command {
     :register(asset) => {
-      assets.register(edit state, asset)
-      references.hold(edit state, caller, asset, new_id)
+      assets.register(edit state, asset, quotas)
+      references.hold(edit state, caller, asset, new_id, quotas)
       "OK {new_id}"
     }
     :hold(asset) => {
-      references.hold(edit state, caller, asset, new_id)
+      references.hold(edit state, caller, asset, new_id, quotas)
       "OK {new_id}"
     }
     :release(id) => {
@@ -89,7 +91,7 @@ pub fn run(
       "OK"
     }
     :pass(asset, recipient) => {
-      references.pass(edit state, caller, asset, recipient, new_id)
+      references.pass(edit state, caller, asset, recipient, new_id, quotas)
       "OK {new_id}"
     }
     :confirm(id) => {
@@ -101,7 +103,7 @@ pub fn run(
       "OK"
     }
     :link(source, target) => {
-      links.link(edit state, caller, source, target, new_id)
+      links.link(edit state, caller, source, target, new_id, quotas)
       "OK {new_id}"
     }
     :unlink(source, target, id) => {

@@ -3,22 +3,26 @@ import ./commands
 import ./orders
 import ./protocol
 import ./queries
+import ./quotas { Quotas }
 import ./state { State }
 import ./workstations
 
-pub data Studio { state: State, requests: Int = 0 }
+pub data Studio { state: State, quotas: Quotas, requests: Int = 0 }
 
-pub fn Studio.new() -> Studio {
+pub fn Studio.new(quotas: Quotas = Quotas {}) -> Studio {
   var state = State {}
   workstations.enroll(edit state, ["ann", "bo", "cy"])
-  Studio { state }
+  Studio { state, quotas }
 }
 
 // Returns the reply. A rejected request's draft is discarded.
 pub fn Studio.send(edit self, caller: Str, line: Str) -> Text {
   @requests += 1
   var draft = copy @state
-  reply = respond(edit draft, caller, line, @requests.zero_pad(8)) catch e { return "ERR {e.name}" }
+  reply = respond(edit draft, caller, line, @requests.zero_pad(8), @quotas) catch e {
+    return "ERR {e.name}"
+  }
+
   @state = draft
   reply
 }
@@ -42,9 +46,9 @@ pub fn id_in(reply: Str) -> Text {
   reply.trim_prefix("OK ")
 }
 
-fn respond(edit state: State, caller: Str, line: Str, new_id: Str) -> Text {
+fn respond(edit state: State, caller: Str, line: Str, new_id: Str, quotas: Quotas) -> Text {
   match protocol.parse(line) {
-    :command(command) => commands.run(edit state, caller, command, new_id, Clock.now())
+    :command(command) => commands.run(edit state, caller, command, new_id, Clock.now(), quotas)
     :order(order) => orders.run(edit state, order)
     :query(query) => queries.run(state, query)
   }

@@ -2,11 +2,10 @@
 // workstation, and any that holds the source may change it.
 import ./assets
 import ./names { AssetName, Id, WorkstationName }
+import ./quotas { Quotas }
 import ./references
 import ./rejection { Rejection }
 import ./state { Link, State }
-
-const max_links = 2_000_000
 
 // Declaring a link again gives it a new id, so an UNLINK that's still on its way no longer applies.
 pub fn link(
@@ -15,12 +14,13 @@ pub fn link(
   source: AssetName,
   target: AssetName,
   id: Id,
+  quotas: Quotas,
 ) {
   claim if succeeds { state.links.row((source, target)) == Link { id } }
 
   references.check_holds(state, caller, source)
   assets.check_present(state, target)
-  if state.links.size() >= max_links and not state.links.has((source, target)) {
+  if state.links.size() >= quotas.links and not state.links.has((source, target)) {
     fail Rejection.quota
   }
 

@@ -1,24 +1,20 @@
 // Taking references, passing them to colleagues and letting them go.
 import ./assets
 import ./names { AssetName, Id, WorkstationName }
+import ./quotas { Quotas }
 import ./rejection { Rejection }
 import ./state { Reference, State }
 import ./workstations
 
-const max_references_each = 250_000
-
-// Handoffs are counted by their sender, so that it can't use up much of a colleague's quota.
-const max_handoffs_each = 10_000
-
 // Each call adds a separate reference, so two programs on one workstation can't cancel each
 // other's.
-pub fn hold(edit state: State, caller: WorkstationName, asset: AssetName, id: Id) {
+pub fn hold(edit state: State, caller: WorkstationName, asset: AssetName, id: Id, quotas: Quotas) {
   claim if succeeds {
     state.references.row((caller, id)) == Reference { asset, status: :held }
   }
 
   assets.check_present(state, asset)
-  if state.references.count_under(caller) >= max_references_each { fail Rejection.quota }
+  if state.references.count_under(caller) >= quotas.references_each { fail Rejection.quota }
   state.references.insert((caller, id), Reference { asset, status: :held })
 }
 
@@ -63,6 +59,7 @@ pub fn pass(
   asset: AssetName,
   recipient: WorkstationName,
   id: Id,
+  quotas: Quotas,
 ) {
   claim if succeeds {
     state.references.row((recipient, id)) == Reference { asset, status: :in_transit(sender) }
@@ -70,7 +67,7 @@ pub fn pass(
 
   check_holds(state, sender, asset)
   workstations.check_active(state, recipient)
-  if state.references.count_by(it => it.sender, sender) >= max_handoffs_each {
+  if state.references.count_by(it => it.sender, sender) >= quotas.handoffs_each {
     fail Rejection.quota
   }
 

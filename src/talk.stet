@@ -13,6 +13,7 @@ import ./commands
 import ./orders
 import ./protocol { Query }
 import ./queries
+import ./quotas { Quotas }
 import ./rejection { Rejection }
 import ./state { database, State }
 
@@ -56,7 +57,8 @@ fn respond(edit connection: listener.Connection, caller: Caller, line: [u8]) {
   match request {
     :command(command) => {
       :workstation(name) = caller else fail Rejection.forbidden
-      reply = save((state, tx) => commands.run(edit state, name, command, tx.new_id(), tx.now))
+      reply =
+        save((state, tx) => commands.run(edit state, name, command, tx.new_id(), tx.now, Quotas {}))
       connection.send("{reply}\n")
     }
     :order(order) => {

@@ -1,0 +1,62 @@
+import ./helpers { Studio }
+
+test "the server's quotas are those in README.md" {
+  expect Quotas {} == Quotas {
+    assets: 1_000_000,
+    links: 2_000_000,
+    references_each: 250_000,
+    handoffs_each: 10_000,
+  }
+}
+
+test "a full catalog takes another asset only once one has been condemned" {
+  var studio = Studio(Quotas { assets: 2 })
+  studio.create("bo", "REGISTER scene")
+  id = studio.create("ann", "REGISTER frame")
+  expect studio.send("ann", "RELEASE {id}") == "OK"
+  expect studio.send("cy", "REGISTER scan") == "ERR quota"
+  studio.create("cy", "HOLD scene")
+  expect studio.list("CONDEMN frame") == ["frame"]
+  studio.create("cy", "REGISTER scan")
+}
+
+test "at the quota of links, one can be declared again, and removing one makes room" {
+  var studio = Studio(Quotas { links: 2 })
+  for name in ["scene", "scan", "frame"] { studio.create("ann", "REGISTER {name}") }
+  for target in ["scan", "frame"] { studio.create("ann", "LINK scene {target}") }
+  expect studio.send("ann", "LINK scan frame") == "ERR quota"
+  id = studio.create("ann", "LINK scene frame")
+  expect studio.send("ann", "UNLINK scene frame {id}") == "OK"
+  studio.create("ann", "LINK scan frame")
+}
+
+test "a workstation at its quota of references can't take more, but its colleagues can" {
+  var studio = Studio(Quotas { references_each: 2 })
+  studio.create("ann", "REGISTER frame")
+  id = studio.create("ann", "HOLD frame")
+  expect studio.send("ann", each("HOLD frame", "REGISTER scan")) == "ERR quota"
+  studio.create("bo", "REGISTER scan")
+  expect studio.send("ann", "RELEASE {id}") == "OK"
+  studio.create("ann", "HOLD scan")
+}
+
+test "handoffs count among their recipient's references, but still reach one that's at its quota" {
+  var studio = Studio(Quotas { references_each: 1 })
+  studio.create("ann", "REGISTER frame")
+  studio.create("ann", "PASS frame bo")
+  expect studio.send("bo", "HOLD frame") == "ERR quota"
+  id = studio.create("ann", "PASS frame bo")
+  expect studio.send("bo", "CONFIRM {id}") == "OK"
+}
+
+test "handoffs count against their sender until they're finished" {
+  var studio = Studio(Quotas { handoffs_each: 2 })
+  studio.create("ann", "REGISTER frame")
+  studio.create("bo", "HOLD frame")
+  id = studio.create("ann", "PASS frame bo")
+  studio.create("ann", "PASS frame cy")
+  expect studio.send("ann", "PASS frame cy") == "ERR quota"
+  studio.create("bo", "PASS frame ann")
+  expect studio.send("bo", "{each("CONFIRM", "DECLINE")} {id}") == "OK"
+  studio.create("ann", "PASS frame cy")
+}
