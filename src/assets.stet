@@ -11,6 +11,10 @@ pub fn register(edit state: State, asset: AssetName, quotas: Quotas) {
   state.assets.insert(asset, Asset {})
 }
 
+pub spec fn is_present(state: State, asset: AssetName) -> Bool {
+  state.assets.has(asset) and not state.condemned.has(asset)
+}
+
 pub fn check_present(state: State, asset: AssetName) {
   if state.condemned.has(asset) { fail Rejection.condemned }
   if not state.assets.has(asset) { fail Rejection.missing }

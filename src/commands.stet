@@ -40,6 +40,14 @@ pub fn run(
     }
   }
 
+  // Only a valid command is accepted, and a valid one is refused only if the search for the
+  // caller's hold misses it. That it never does is only tested, since the prover can't tell which
+  // rows `under` keeps in a walk of an index.
+  claim if succeeds { is_valid(old state, caller, command, quotas) }
+  claim if is_valid(old state, caller, command, quotas) {
+    succeeds or (fails :not_held and command is :pass(_, _) | :link(_, _) | :unlink(_, _, _))
+  }
+
   // An accepted command does just what it says, and its reply has the id of what it made.
   claim if succeeds {
     every key: ReferenceKey {
@@ -114,6 +122,35 @@ pub fn run(
 }
 
 // ## What each command means
+
+spec fn is_valid(state: State, caller: WorkstationName, command: Command, quotas: Quotas) -> Bool {
+  can_hold_more = state.references.count_under(caller) < quotas.references_each
+  is_active(state, caller) and match command {
+    :register(asset) => not state.assets.has(asset)
+      and not state.condemned.has(asset)
+      and state.assets.size() < quotas.assets
+      and can_hold_more
+    :hold(asset) => assets.is_present(state, asset) and can_hold_more
+    :release(id) => state.references.row((caller, id))?.status == :held
+    :pass(asset, recipient) => assets.is_present(state, asset)
+      and references.holds(state, caller, asset)
+      and is_active(state, recipient)
+      and state.references.count_by(it => it.sender, caller) < quotas.handoffs_each
+    :confirm(id) => state.references.has((caller, id))
+    :decline(id) => state.references.row((caller, id))?.status is some(:in_transit(_))
+    :link(source, target) => assets.is_present(state, source)
+      and references.holds(state, caller, source)
+      and assets.is_present(state, target)
+      and (state.links.size() < quotas.links or state.links.has((source, target)))
+    :unlink(source, target, id) => assets.is_present(state, source)
+      and references.holds(state, caller, source)
+      and state.links.row((source, target))?.id == id
+  }
+}
+
+spec fn is_active(state: State, name: WorkstationName) -> Bool {
+  state.workstations.row(name)?.is_retired == false
+}
 
 spec fn creates(command: Command) -> Bool {
   command is :register(_) | :hold(_) | :pass(_, _) | :link(_, _)
