@@ -64,8 +64,42 @@ fn parse_workstation(word: Str) -> WorkstationName {
 
 // A listing is "OK" and the number of its lines, and then those lines.
 pub fn listing(lines: [Text]) -> Text {
+  claim if every line in lines { not line.has('\n') } { is_listing(result, lines) }
+
   var reply = "OK {lines.size}"
-  for line in lines { reply.add("\n{line}") }
+  proof parts_one(reply, '\n')
+  for done, line in lines {
+    invariant if every each_line in lines { not each_line.has('\n') } {
+      reply.bytes.parts('\n').size == done + 1
+        and reply.bytes.parts('\n')[0] == "OK {lines.size}"
+        and every i in 0..done { reply.bytes.parts('\n')[i + 1] == lines[i] }
+    }
+
+    proof parts_join(reply, '\n', line)
+    reply.add("\n{line}")
+  }
 
   reply
+}
+
+// A client that splits the reply at its line breaks gets the count, and then just these lines.
+pub spec fn is_listing(reply: [u8], lines: [Text]) -> Bool {
+  parts = reply.parts('\n')
+  parts.size == lines.size + 1
+    and parts[0] == "OK {lines.size}"
+    and every i, line in lines { parts[i + 1] == line }
+}
+
+// That client finds this among the lines after the count.
+pub spec fn lists(reply: [u8], line: [u8]) -> Bool {
+  parts = reply.parts('\n')
+  any i in 1..parts.size { parts[i] == line }
+}
+
+// A name has no line break, so it can't be read as two others.
+pub fn name_listing(assets: [AssetName]) -> Text {
+  claim is_listing(result, assets)
+  claim every asset: AssetName { lists(result, asset) == assets.has(asset) }
+
+  listing(assets)
 }

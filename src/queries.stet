@@ -2,18 +2,54 @@
 import ./assets
 import ./chains
 import ./names { AssetName, WorkstationName }
-import ./protocol { Query }
-import ./reach
+import ./protocol { is_listing, lists, Query }
+import ./reach { is_abandoned, is_chain }
 import ./state { Link, LinkKey, Reference, ReferenceKey, State }
 import ./workstations
 
 pub fn run(state: State, query: Query) -> Text {
+  // **No line of UNUSED names an asset that's in use,** and every abandoned one has a line.
+  claim if query is :unused { succeeds and is_listing(result, reach.unused(state)) }
+  claim if query is :unused and succeeds {
+    every chain: List<AssetName> {
+      if is_chain(state, chain) {
+        every asset in chain { not lists(result, asset) }
+      }
+    }
+  }
+
+  claim if query is :unused and succeeds {
+    every group: Set<AssetName> {
+      if is_abandoned(state, group) {
+        every asset: AssetName {
+          if group.has(asset) and state.assets.has(asset) { lists(result, asset) }
+        }
+      }
+    }
+  }
+
+  // An operator removes the files that CONDEMNED lists, so it has just the condemned ones.
+  claim if query is :condemned {
+    succeeds and any names: List<AssetName> {
+      is_listing(result, names)
+        and every asset: AssetName { names.has(asset) == state.condemned.has(asset) }
+    }
+  }
+
+  // **WHY shows a chain that's really there,** or else a group that's really abandoned.
+  claim if query is :why(asset) { succeeds == assets.is_present(state, asset) }
+  claim if query is :why(asset) and succeeds {
+    any lines: List<Text> {
+      result == protocol.listing(lines) and explains(state, lines, asset)
+    }
+  }
+
   match query {
     :workstations => protocol.listing(list_workstations(state))
     :references(name) => protocol.listing(list_references(state, name))
     :links(source) => protocol.listing(list_links(state, source))
-    :unused => protocol.listing(reach.unused(state))
-    :condemned => protocol.listing(state.condemned.all().keys())
+    :unused => protocol.name_listing(reach.unused(state))
+    :condemned => protocol.name_listing(state.condemned.all().keys())
     :why(asset) => protocol.listing(list_reasons(state, asset))
   }
 }
@@ -41,22 +77,37 @@ fn list_links(state: State, source: AssetName) -> List<Text> {
 }
 
 fn list_reasons(state: State, asset: AssetName) -> List<Text> {
+  claim succeeds == assets.is_present(state, asset)
+  claim if succeeds { explains(state, result, asset) }
+
   assets.check_present(state, asset)
   match chains.explain(state, asset) {
     :kept(root, chain) => describe_chain(state, root, chain)
-    :abandoned(group) => group.map(member => "unused {member}")
+    :abandoned(group) => describe_group(group)
   }
 }
 
 fn describe_chain(state: State, root: ReferenceKey, chain: [AssetName]) -> List<Text> {
+  proved require chain.size > 0
+  claim shows_chain(state, result, root, chain)
+
   reference = state.references.get(root) else panic("a chain starts at a reference")
   var lines: List<Text> = [describe_reference(root, reference)]
   for i in 1..chain.size {
+    invariant lines.size == i and shows_reference(state, lines[0], root)
+    invariant every j in 1..i { shows_link(state, lines[j], chain[j - 1], chain[j]) }
+
     key: LinkKey = (chain[i - 1], chain[i])
     lines.push(describe_link(key, state.links.get(key) else panic("a chain follows links")))
   }
 
   lines
+}
+
+fn describe_group(group: Set<AssetName>) -> List<Text> {
+  claim shows_group(result, group)
+
+  group.map(member => "unused {member}")
 }
 
 fn describe_reference(key: ReferenceKey, reference: Reference) -> Text {
@@ -68,3 +119,43 @@ fn describe_reference(key: ReferenceKey, reference: Reference) -> Text {
 }
 
 fn describe_link(key: LinkKey, link: Link) -> Text { "link {link.id} {key.0} {key.1}" }
+
+// ## What WHY's lines mean
+
+spec fn explains(state: State, lines: [Text], asset: AssetName) -> Bool {
+  (any root: ReferenceKey {
+    any chain: List<AssetName> {
+      is_chain(state, chain)
+        and state.references.row(root)?.asset == chain[0]
+        and chain.last() == asset
+        and shows_chain(state, lines, root, chain)
+    }
+  })
+    or any group: Set<AssetName> {
+      is_abandoned(state, group) and group.has(asset) and shows_group(lines, group)
+    }
+}
+
+spec fn shows_chain(state: State, lines: [Text], root: ReferenceKey, chain: [AssetName]) -> Bool {
+  lines.size == chain.size
+    and lines.size > 0
+    and shows_reference(state, lines[0], root)
+    and every i in 1..chain.size { shows_link(state, lines[i], chain[i - 1], chain[i]) }
+}
+
+spec fn shows_reference(state: State, line: Str, key: ReferenceKey) -> Bool {
+  (holder, id) = key
+  reference = state.references.row(key) else return false
+  match reference.status {
+    :held => line == "hold {id} {holder} {reference.asset}"
+    :in_transit(sender) => line == "handoff {id} {sender} {holder} {reference.asset}"
+  }
+}
+
+spec fn shows_link(state: State, line: Str, source: AssetName, target: AssetName) -> Bool {
+  state.links.row((source, target)) is some(link) and line == "link {link.id} {source} {target}"
+}
+
+spec fn shows_group(lines: [Text], group: Set<AssetName>) -> Bool {
+  lines.size == group.size and every i, line in lines { line == "unused {group.key_at(i)}" }
+}
