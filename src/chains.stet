@@ -16,6 +16,7 @@ pub fn explain(state: State, asset: AssetName) -> Verdict {
   }
 
   claim if result is :abandoned(group) { group.has(asset) and is_abandoned(state, group) }
+  claim if result is :abandoned(group) { all_lead_to(state, group.keys(), asset) }
 
   // `found` is the search's queue. Each of its assets but the first links to an earlier one, whose
   // position is in `leads_to`.
@@ -41,6 +42,13 @@ pub fn explain(state: State, asset: AssetName) -> Verdict {
   }
 
   :abandoned(found)
+}
+
+// The list starts with the asset, and each of the others links to an earlier one.
+pub spec fn all_lead_to(state: State, members: [AssetName], asset: AssetName) -> Bool {
+  members.first() == asset and every i in 1..members.size {
+    any earlier in 0..i { state.links.has((members[i], members[earlier])) }
+  }
 }
 
 spec fn is_tree(state: State, found: Set<AssetName>, leads_to: [Int]) -> Bool {

@@ -20,6 +20,7 @@ pub fn condemn(edit state: State, asset: AssetName) -> List<AssetName> {
   }
 
   claim if succeeds { result.has(asset) and has_moved(old state, state, result) }
+  claim if succeeds { chains.all_lead_to(old state, result, asset) }
   claim if succeeds and (old state).is_intact() { state.is_intact() }
 
   assets.check_present(state, asset)
@@ -50,7 +51,7 @@ fn move_to_condemned(edit state: State, members: [AssetName]) {
 }
 
 // Just these assets have been condemned, and just the links from them have gone.
-spec fn has_moved(before: State, after: State, members: [AssetName]) -> Bool {
+pub spec fn has_moved(before: State, after: State, members: [AssetName]) -> Bool {
   (every name: AssetName {
     if members.has(name) {
       after.assets.row(name) is none and after.condemned.row(name) is not none

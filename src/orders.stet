@@ -1,6 +1,10 @@
 // An operator's orders. Each edits a draft of the State, which is discarded if it's rejected.
+import ./assets
+import ./chains
 import ./deletion
-import ./protocol { Order }
+import ./names { AssetName, WorkstationName }
+import ./protocol { is_listing, lists, Order }
+import ./reach { is_chain }
 import ./state { LinkKey, ReferenceKey, State }
 import ./workstations
 
@@ -11,19 +15,64 @@ pub fn run(edit state: State, order: Order) -> Text {
     state.references.row(key) == (old state).references.row(key) or order == :retire(key.0)
   }
 
+  claim every name: WorkstationName {
+    state.workstations.row(name) == (old state).workstations.row(name) or order == :retire(name)
+  }
+
+  claim if order is :retire(name) and succeeds {
+    state.workstations.row(name)?.is_retired == true
+      and every key: ReferenceKey { key.0 != name or not state.references.has(key) }
+  }
+
+  // **CONDEMN's reply names just what it condemned,** which is the asset and others that lead to
+  // it.
+  claim if order is :condemn(asset) and succeeds {
+    any members: List<AssetName> {
+      is_listing(result, members)
+        and deletion.has_moved(old state, state, members)
+        and chains.all_lead_to(old state, members, asset)
+    }
+  }
+
+  // It never tells an operator to remove a file that's in use.
+  claim if order is :condemn(_) and succeeds {
+    every chain: List<AssetName> {
+      if is_chain(old state, chain) {
+        every asset in chain { not lists(result, asset) }
+      }
+    }
+  }
+
+  // No other order changes the catalog, and a condemned asset stays so until it's forgotten.
+  claim if order is not :condemn(_) and succeeds {
+    identical(state.assets, (old state).assets) and every asset: AssetName {
+      state.condemned.has(asset) == ((old state).condemned.has(asset) and order != :forget(asset))
+    }
+  }
+
   // No order removes a link from an asset that stays in the catalog.
   claim every key: LinkKey {
     state.links.row(key) == (old state).links.row(key) or state.assets.row(key.0) is none
   }
 
   claim if succeeds and (old state).is_intact() { state.is_intact() }
+  claim succeeds == is_valid(old state, order)
 
   match order {
     :retire(name) => "OK {workstations.retire(edit state, name)}"
-    :condemn(asset) => protocol.listing(deletion.condemn(edit state, asset))
+    :condemn(asset) => protocol.name_listing(deletion.condemn(edit state, asset))
     :forget(asset) => {
       deletion.forget(edit state, asset)
       "OK"
     }
+  }
+}
+
+spec fn is_valid(state: State, order: Order) -> Bool {
+  match order {
+    :retire(name) => state.workstations.has(name)
+    :condemn(asset) => assets.is_present(state, asset)
+      and every chain: List<AssetName> { not (is_chain(state, chain) and chain.last() == asset) }
+    :forget(asset) => state.condemned.has(asset)
   }
 }
