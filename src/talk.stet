@@ -32,6 +32,10 @@ pub const options: listener.Options = listener.Options {
 }
 
 pub fn handle_connection(edit connection: listener.Connection, roster: Roster) {
+  claim before respond(_, speaker, _) {
+    any Roster.sign_in(_, _, _, _) returned signed_in { speaker == signed_in }
+  }
+
   connection.mark_idle()
   first_line = connection.read_line(max_line_size)
   caller = roster.sign_in(database.state(), connection.socket, first_line) catch reason {
@@ -52,6 +56,34 @@ pub fn handle_connection(edit connection: listener.Connection, roster: Roster) {
 }
 
 fn respond(edit connection: listener.Connection, caller: Caller, line: [u8]) {
+  // What's run is what the line asks for, in the name of the caller, and only if its role allows.
+  claim before commands.run(_, name, command, _, _, quotas) {
+    caller == :workstation(name)
+      and protocol.parse(line) == :command(command)
+      and quotas == Quotas {}
+  }
+
+  claim before orders.run(_, order) {
+    caller is :operator(_) and protocol.parse(line) == :order(order)
+  }
+
+  claim before queries.run(seen, query) {
+    protocol.parse(line) == :query(query)
+      and any saved_state.Database<State>.state(_) returned saved { identical(seen, saved.value) }
+  }
+
+  // **A change is answered only once the store has saved it,** and replies are sent unaltered.
+  claim before listener.Connection.send(_, sent) {
+    (any saved_state.Database<State>.change<Text>(_, _) returned reply { sent == "{reply}\n" })
+      or any queries.run(_, _) returned reply { sent == "{reply}\n" }
+  }
+
+  claim before listener.Connection.send(_, sent) {
+    (any commands.run(_, _, _, _, _, _) returned reply { sent == "{reply}\n" })
+      or (any orders.run(_, _) returned reply { sent == "{reply}\n" })
+      or any queries.run(_, _) returned reply { sent == "{reply}\n" }
+  }
+
   request = protocol.parse(line)
   caller.check_active(database.state())  // A connection can outlive its workstation.
   match request {
