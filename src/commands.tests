@@ -9,6 +9,15 @@ const files: [Str] = ["a", "a/b", "ab", "c", "d"]
 data Root { id: Text, holder: Text, asset: Text, sender: Text? = none }
 data Edge { id: Text, source: Text, target: Text }
 
+fn Root.line(self) -> Text {
+  match @sender {
+    none => "hold {@id} {@holder} {@asset}"
+    some(sender) => "handoff {@id} {sender} {@holder} {@asset}"
+  }
+}
+
+fn Edge.line(self) -> Text { "link {@id} {@source} {@target}" }
+
 data Model {
   assets: Set<Text> = Set(),
   condemned: Set<Text> = Set(),
@@ -89,18 +98,13 @@ fn Model.order(edit self, line: Str) -> Bool {
 // Expects a chain that starts at a root, follows links to the asset, and is as short as any.
 fn Model.expect_chain(self, asset: Str, lines: [Text]) {
   expect @depth(asset) == lines.size - 1
-  start = @roots.first_where(
-    root => lines[0] == match root.sender {
-      none => "hold {root.id} {root.holder} {root.asset}"
-      some(sender) => "handoff {root.id} {sender} {root.holder} {root.asset}"
-    }
-  ) else panic("the chain's reference doesn't exist")
+  start = @roots.first_where(root => lines[0] == root.line())
+    else panic("the chain's reference doesn't exist")
 
   var end = start.asset
   for line in lines[1..] {
-    next = @edges.first_where(
-      edge => edge.source == end and line == "link {edge.id} {end} {edge.target}"
-    ) else panic("the chain is broken")
+    next = @edges.first_where(edge => edge.source == end and line == edge.line())
+      else panic("the chain is broken")
     end = next.target
   }
 
@@ -110,7 +114,15 @@ fn Model.expect_chain(self, asset: Str, lines: [Text]) {
 fn Model.expect_same_answers(self, edit studio: Studio) {
   expect studio.list("UNUSED") == @assets.keys().filter(asset => @depth(asset) is none).sorted()
   expect studio.list("CONDEMNED") == @condemned.keys().sorted()
+  for name in stations {
+    roots = @roots.filter(root => root.holder == name or root.sender == name)
+    expect studio.list("REFERENCES {name}").sorted() == roots.map(root => root.line()).sorted()
+  }
+
   for asset in @assets {
+    edges = @edges.filter(edge => edge.source == asset)
+    expect studio.list("LINKS {asset}").sorted() == edges.map(edge => edge.line()).sorted()
+
     lines = studio.list("WHY {asset}")
     if @depth(asset) is none {
       users = @assets.filter(user => @distance([user], asset) is not none)

@@ -8,6 +8,13 @@ test "a path that leaves the storage, or has a plainer spelling, is rejected" {
   expect parse("REGISTER {name}") fails :invalid
 }
 
+test "a malformed id or workstation's name is rejected, and isn't cut down to fit" {
+  long = "a".repeat(65)
+  expect parse(
+    each("RELEASE {long}", "RETIRE {long}", "RETIRE Ann", "PASS frame a/b")
+  ) fails :invalid
+}
+
 test "a line that isn't a command is rejected" {
   expect parse(each("", "HELLO", "register a", "REGISTER", "REGISTER a b")) fails :syntax
   expect parse([0xff]) fails :syntax

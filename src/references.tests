@@ -88,3 +88,20 @@ test "a handoff between two programs on one workstation is listed once" {
   id = studio.create("ann", "PASS frame ann")
   expect studio.list("REFERENCES ann") == ["hold {own} ann frame", "handoff {id} ann ann frame"]
 }
+
+test "a workstation's hold is found behind its unconfirmed handoffs of the same asset" {
+  var studio = Studio()
+  _ = pass_frame(edit studio)
+  studio.create("bo", "HOLD frame")
+  studio.create("bo", each("PASS frame cy", "LINK frame frame"))
+}
+
+test "a workstation isn't taken for a colleague whose name begins with its own" {
+  var studio = Studio()
+  workstations.enroll(edit studio.state, ["anna"])
+  id = studio.create("anna", "REGISTER frame")
+  expect studio.send("ann", "PASS frame bo") == "ERR not_held"
+  expect studio.list("REFERENCES ann") == []
+  expect studio.send("operator", "RETIRE ann") == "OK 0"
+  expect studio.list("REFERENCES anna") == ["hold {id} anna frame"]
+}
