@@ -29,8 +29,8 @@ fn with_server(scenario: fn()) {
 
 fn sign_in(name: Str) { expect send(name, "AUTH {token_of(name)}") == "OK" }
 
-fn reconnect() {
-  for name in callers {
+fn reconnect(names: [Str] = callers) {
+  for name in names {
     close(name)
     sign_in(name)
   }
@@ -83,6 +83,21 @@ test "each role is kept to its own commands" {
   with_server(() => {
     expect send("operator", "REGISTER frame") == "ERR forbidden"
     expect send("ann", "RETIRE bo") == "ERR forbidden"
+  })
+}
+
+test "no token is logged, saved or sent back, even one that's mistyped or sent twice" {
+  with_server(() => {
+    since = checkpoint()
+    reconnect()
+    _ = id_in(send("ann", "REGISTER frame"))
+    expect send("operator", "RETIRE ann") == "OK 1"
+    expect send("retired", "AUTH {token_of("ann")}") == "ERR retired"
+    expect send("typist", "AUTH {token_of("bo")}x") == "ERR unauthorized"
+    expect send("bo", "AUTH {token_of("bo")}") == "ERR syntax"
+    send_sigterm()
+    expect since.places_reached(token_of("")) == []
+    expect scenarios.count_files_containing(token_of("")) == 1  // That's the tokens file.
   })
 }
 
@@ -181,6 +196,77 @@ test "requests that race with a retirement leave the retired workstation nothing
 }
 
 // ## Failures
+
+// Returns all that an operator can see of the scene, the scan and who has them.
+fn survey() -> List<Text> {
+  queries = [
+    "WORKSTATIONS", "REFERENCES ann", "REFERENCES bo", "LINKS scene", "UNUSED", "CONDEMNED",
+  ]
+  queries.map(query => send("operator", query))
+}
+
+// Makes a change, and expects a power cut straight after it to undo nothing. Returns the reply.
+fn send_and_cut_power(caller: Str, request: Str) -> ignorable Text {
+  reconnect([caller])
+  before = survey()
+  reply = send(caller, request)
+  after = survey()
+  expect reply.starts_with("OK") and after != before
+
+  power_loss()
+  start([])
+  reconnect(["operator"])
+  expect survey() == after
+  reply
+}
+
+test "every kind of change survives a power cut" {
+  with_server(() => {
+    send_and_cut_power("ann", "REGISTER scene")
+    scan = id_in(send_and_cut_power("ann", "REGISTER scan"))
+    link = id_in(send_and_cut_power("ann", "LINK scene scan"))
+    for verb in ["DECLINE", "CONFIRM"] {
+      handoff = id_in(send_and_cut_power("ann", "PASS scan bo"))
+      send_and_cut_power("bo", "{verb} {handoff}")
+    }
+
+    send_and_cut_power("bo", "HOLD scene")
+    send_and_cut_power("ann", "RELEASE {scan}")
+    send_and_cut_power("ann", "UNLINK scene scan {link}")
+    for order in ["RETIRE bo", "CONDEMN scan", "FORGET scan"] {
+      send_and_cut_power("operator", order)
+    }
+  })
+}
+
+test "whatever fails during a hold, a later one gets a newer id" {
+  with_server(() => {
+    first = id_in(send("ann", "REGISTER frame"))
+    reply = simulate(() => send("ann", "HOLD frame"))
+    power_loss()
+    move_clock(-1h)
+    start([])
+    expect send("ann-again", "AUTH {token_of("ann")}") == "OK"
+    newest = id_in(send("ann-again", "HOLD frame"))
+    expect newest > if reply.starts_with("OK ") { id_in(reply) } else { first }
+  })
+}
+
+test "a hold that may have been saved can't turn up on a condemned asset" {
+  with_server(() => {
+    register_unused("frame")
+    set_disk_fault(:error)
+    expect send("bo", "HOLD frame") == "ERR uncertain"
+    set_disk_fault(:ok)
+    expect send("operator", "CONDEMN frame") == "OK 1\nframe"
+
+    power_loss()
+    start([])
+    reconnect()
+    expect send("operator", "REFERENCES bo") == "OK 0"
+    expect send("operator", "CONDEMNED") == "OK 1\nframe"
+  })
+}
 
 test "a release from before a power cut can't cancel a newer reference, even if the clock goes back" {
   with_server(() => {
