@@ -90,9 +90,9 @@ def reach_quotas():
             assert send("editor", "REGISTER one-more") == ["ERR quota"]
             assert send("hoarder", f"LINK {FRAMES[0]} {FRAMES[9]}") == ["ERR quota"]
             create_all("hoarder", [f"LINK {FRAMES[0]} {FRAMES[1]}"])
-            create_together(hoarders, [f"HOLD {FRAMES[0]}"] * (MAX_REFERENCES - 1))
-            assert send("hoarder", f"HOLD {FRAMES[0]}") == ["ERR quota"]
-            assert len(send("operator", "REFERENCES hoarder")) == 1 + MAX_REFERENCES + MAX_HANDOFFS
+        create_together(hoarders, [f"HOLD {FRAMES[0]}"] * (MAX_REFERENCES - 1))
+        assert send("hoarder", f"HOLD {FRAMES[0]}") == ["ERR quota"]
+        assert len(send("operator", "REFERENCES hoarder")) == 1 + MAX_REFERENCES + MAX_HANDOFFS
 
 
 def clean_up(last_reference):
