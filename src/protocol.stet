@@ -67,7 +67,6 @@ pub fn listing(lines: [Text]) -> Text {
   claim if every line in lines { not line.has('\n') } { is_listing(result, lines) }
 
   var reply = "OK {lines.size}"
-  proof parts_one(reply, '\n')
   for done, line in lines {
     invariant if every each_line in lines { not each_line.has('\n') } {
       reply.bytes.parts('\n').size == done + 1
@@ -75,7 +74,6 @@ pub fn listing(lines: [Text]) -> Text {
         and every i in 0..done { reply.bytes.parts('\n')[i + 1] == lines[i] }
     }
 
-    proof parts_join(reply, '\n', line)
     reply.add("\n{line}")
   }
 

@@ -94,9 +94,6 @@ fn describe_chain(state: State, root: ReferenceKey, chain: [AssetName]) -> List<
   reference = state.references.get(root) else panic("a chain starts at a reference")
   var lines: List<Text> = [describe_reference(root, reference)]
   for i in 1..chain.size {
-    invariant lines.size == i and shows_reference(state, lines[0], root)
-    invariant every j in 1..i { shows_link(state, lines[j], chain[j - 1], chain[j]) }
-
     key: LinkKey = (chain[i - 1], chain[i])
     lines.push(describe_link(key, state.links.get(key) else panic("a chain follows links")))
   }

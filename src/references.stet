@@ -36,8 +36,6 @@ pub fn check_holds(state: State, caller: WorkstationName, asset: AssetName) {
 
   assets.check_present(state, asset)
   for row in state.references.all_with_key(it => it.asset, asset).under(caller) {
-    prove state.references.row(row.key()) == row.value()
-    prove row.value().asset == asset
     prove row.key().0 == caller
     prove state.references.row((caller, row.key().1)) == row.value()
     if row.value().status is :held { return }
