@@ -11,3 +11,6 @@ limits src/main.stet
   only src/commands may use src/workstations.hear_from
   only src/orders may use src/workstations.retire, src/deletion.stet
   only src/talk may use src/commands.run, src/orders.run
+
+  // These would let a change return, and be answered with OK, without being saved.
+  nobody may use saved_state.Tx.rollback, saved_state.Tx.dry_run
