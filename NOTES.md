@@ -10,7 +10,7 @@ SPEC.md is silent on these. Each has the answer that's least likely to lose a fi
 
 ## Rules that must always hold
 1. An asset is never listed for deletion while a workstation or an unfinished handoff can reach it.
-2. A late release never cancels a newer reference.
+2. A late release never cancels a newer reference. So no id is given twice, even after its reference has ended.
 3. A silent workstation keeps its references until an operator retires it.
 4. Every asset that nobody can reach is listed, even in a group whose members refer only to each other.
 5. The chain that's shown for an asset is really there, from a workstation or a handoff to that asset.

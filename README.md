@@ -71,13 +71,38 @@ An asset's name is a relative path of up to 255 printable ASCII characters, with
 With every quota reached and the longest names, `UNUSED` took 3 seconds and a restart 13. The worst case is to condemn all million assets as one group, which holds up other callers for a minute. That run needed 11 GB of memory, and `slow/largest.sh tmp/main 7400` repeats it.
 
 ## What's proved
-These are about the functions that make the decisions, and assume that the store's tables work.
-- The list of unused assets has none that a workstation or an unfinished handoff can reach, and has all the rest of the catalog, including groups that refer only to each other (reach.stet).
-- A workstation's command can end only its own reference, with the very id that it gives, or a link, by its latest id. A retired workstation's commands are refused (commands.stet).
-- The only operator's order that ends a reference is the one to retire its workstation (orders.stet).
-- A chain that's found is really there, and an asset is called unused only if it has none (chains.stet).
-- Nothing in use is condemned (deletion.stet), and no change leaves a reference or a link to an asset that's condemned or forgotten (state.stet).
+The proofs assume that the store works as it says. They're about requests that finish, and don't rule out a panic, which saves nothing.
 
-That a retirement is never undone is checked on every change.
+**Of every change,** including the one at startup and any that's added later (state.stet):
+- A reference ends or changes only at a moment when its own workstation is heard from, or once that's retired. The limits in package.stet let only a command count as being heard from, and only an order retire it.
+- A link ends only when a workstation that holds its source is heard from, or when the source leaves the catalog.
+- No two changes give the same id, even if its reference has ended in between (ids.stet). This rests on the check below.
+- No reference or link involves an asset that's condemned or forgotten, and a condemned asset can't go straight back into the catalog.
 
-The rest is only tested: parsing, the wording of replies, sign-in and roles, quotas, that valid requests are accepted, that a chain is a shortest one, and that answered changes survive silence, races, crashes and a failing disk. So is the fact that the store never gives the same id twice, which the rule on late releases rests on.
+**Of commands and orders** (commands.stet, orders.stet):
+- A workstation can end or confirm only its own reference, with the very id that it gives. It can end a link only by its latest id.
+- An accepted command does just what the table above says to references, links and assets. `REGISTER`, `HOLD`, `PASS` and `LINK` leave what they made under the id in their reply.
+- A command is accepted only if it's valid, within the quotas and from an active workstation. Such a command is never refused, provided that the caller's hold is found for `PASS`, `LINK` and `UNLINK`. Finding it is only tested.
+- The only order that touches a reference is the one to retire its workstation, which ends them all.
+- `CONDEMN` is accepted just when the asset is in the catalog and unused. Its reply names just what it condemned, all of which leads to that asset and none of which is in use. Only `FORGET` frees such a name.
+
+**Of the listings** (queries.stet):
+- `UNUSED` has no line for an asset that a workstation or an unfinished handoff can reach. It has one for all the rest of the catalog, including groups that refer only to each other.
+- `CONDEMNED` lists just the condemned assets.
+- `WHY` shows a chain that's really there, with its real ids, or else a group that nobody can reach. That an id has no line break in it rests on the store.
+
+**Of a connection** (talk.stet):
+- A request runs as it was parsed, in the name that sign-in returned, and only if that role allows it.
+- A change's reply is sent only once the store has reported it saved, a query reads saved data, and neither reply is altered on its way out.
+
+## What's checked as it runs
+Each command checks that the store's new id sorts after the last one that was saved, and panics if it doesn't. Ids from before the server kept that record, or that were lost by restoring a backup, rest on the store alone.
+
+That a retirement is never undone is checked on every change. So are the rules on silence, on ids and on what may refer to an asset, which are proved too. A change that breaks one isn't saved.
+
+## What's only tested
+- Parsing, checking a token, and that no token is logged, saved or sent back.
+- Which word a rejection has, the count in `RETIRE`'s reply, and the listings of `REFERENCES`, `LINKS` and `WORKSTATIONS`.
+- That a chain is a shortest one, and that the group which `WHY` shows is the one that `CONDEMN` would take.
+- That answered changes survive races, crashes and a failing disk.
+- The server at full size. The tests reach small versions of all four quotas, and test/load.py reaches the real ones on references and handoffs. Only slow/largest.sh has a million assets and two million links.
