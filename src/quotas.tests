@@ -1,4 +1,4 @@
-import ./helpers { Studio }
+import ./helpers { id_in, Studio }
 
 test "the server's quotas are those in README.md" {
   expect Quotas {} == Quotas {
@@ -47,6 +47,20 @@ test "handoffs count among their recipient's references, but still reach one tha
   expect studio.send("bo", "HOLD frame") == "ERR quota"
   id = studio.create("ann", "PASS frame bo")
   expect studio.send("bo", "CONFIRM {id}") == "OK"
+}
+
+test "confirming one handoff after another doesn't take a workstation past its quota" {
+  recipient = each("ann", "bo")
+  var studio = Studio(Quotas { references_each: 3, handoffs_each: 1 })
+  studio.create("ann", "REGISTER frame")
+  for _ in 0..10 {
+    reply = studio.send("ann", "PASS frame {recipient}")
+    if reply != "ERR quota" {
+      expect studio.send(recipient, "CONFIRM {id_in(reply)}") == "OK"
+    }
+  }
+
+  expect studio.list("REFERENCES {recipient}").size == 3
 }
 
 test "handoffs count against their sender until they're finished" {
