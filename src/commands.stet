@@ -48,6 +48,24 @@ pub fn run(
     succeeds or (fails :not_held and command is :pass(_, _) | :link(_, _) | :unlink(_, _, _))
   }
 
+  // **No series of commands can go over a quota,** whether it's the caller's or a colleague's.
+  claim if succeeds {
+    is_within(quotas.assets, (old state).assets.size(), state.assets.size())
+      and is_within(quotas.links, (old state).links.size(), state.links.size())
+  }
+
+  claim if succeeds {
+    every name: WorkstationName {
+      is_within(quotas.references_each, references_of(old state, name), references_of(state, name))
+    }
+  }
+
+  claim if succeeds {
+    every name: WorkstationName {
+      is_within(quotas.handoffs_each, handoffs_from(old state, name), handoffs_from(state, name))
+    }
+  }
+
   // An accepted command does just what it says, and its reply has the id of what it made.
   claim if succeeds {
     every key: ReferenceKey {
@@ -150,6 +168,17 @@ spec fn is_valid(state: State, caller: WorkstationName, command: Command, quotas
 
 spec fn is_active(state: State, name: WorkstationName) -> Bool {
   state.workstations.row(name)?.is_retired == false
+}
+
+// A count that was saved under a higher quota may stay over this one, but it can't rise.
+spec fn is_within(quota: Int, before: Int, after: Int) -> Bool { after <= max(quota, before) }
+
+spec fn references_of(state: State, holder: WorkstationName) -> Int {
+  state.references.count_under(holder)
+}
+
+spec fn handoffs_from(state: State, sender: WorkstationName) -> Int {
+  state.references.count_by(it => it.sender, sender)
 }
 
 spec fn creates(command: Command) -> Bool {
