@@ -5,6 +5,7 @@ SPEC.md is silent on these. Each has the answer that's least likely to lose a fi
 
 - **May a sender take a handoff back?** No, because the colleague may have the reference already. Only the recipient can finish a handoff, or an operator by retiring the recipient. It outlasts the sender's retirement too.
 - **May a workstation pick up an asset that's listed as unused?** Yes, so a list can go out of date. An operator therefore condemns an asset before removing its file. That checks it again, and refuses all later references to it.
+- **May a handoff take its recipient over its quota of references?** No. It counts as one of them from the moment it's announced, so `PASS` is refused while the sender still has the asset. The alternative is to refuse `CONFIRM`, when the colleague may be using the file already.
 - **Can a retired workstation come back?** Not under the same name, because it would believe in references that are gone.
 - **Does the server remove files?** No. It says which can go, and never touches the studio's disks.
 
@@ -23,7 +24,6 @@ SPEC.md is silent on these. Each has the answer that's least likely to lose a fi
 - Declaring a link again gives it a new id, and the old one becomes stale.
 - A handoff keeps its asset alive, but its recipient has to confirm it before passing it on, changing its links or releasing it.
 - A workstation may pass an asset to itself, as from one of its programs to another.
-- Handoffs to a workstation count among its references, but being at that quota only stops it from holding or registering more.
 - Confirming a handoff or retiring a workstation a second time succeeds, and changes no reference.
 - Condemning can't be undone. To keep the file, forget the asset, and register it and its links again.
 - A listing shows one moment's saved state. Four are served at a time, and one for each address. A query that waits 30 seconds for its turn gets `ERR busy`.

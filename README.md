@@ -66,7 +66,7 @@ A listing is `OK n` and then n lines. A rejection is `ERR word`, and [src/reject
 A rejected request changes nothing, but after `ERR uncertain` or no reply, it may have been saved. Sending `HOLD` or `PASS` again then makes a second reference, so look in `REFERENCES` first.
 
 ## Limits
-An asset's name is a relative path of up to 255 printable ASCII characters, with no spaces or backslashes, and no part that's empty, `.` or `..`. A workstation's has up to 64 of `a-z 0-9 - _ .`. The quotas are a million assets and two million links, and for each workstation, 250,000 references and 10,000 unfinished handoffs that it sent.
+An asset's name is a relative path of up to 255 printable ASCII characters, with no spaces or backslashes, and no part that's empty, `.` or `..`. A workstation's has up to 64 of `a-z 0-9 - _ .`. The quotas are a million assets and two million links, and for each workstation, 250,000 references, including the handoffs to it, and 10,000 unfinished handoffs that it sent.
 
 With every quota reached and the longest names, `UNUSED` took 3 seconds and a restart 13. The worst case is to condemn all million assets as one group, which holds up other callers for a minute. That run needed 11 GB of memory, and `slow/largest.sh tmp/main 7400` repeats it.
 
@@ -83,6 +83,7 @@ The proofs assume that the store works as it says. They're about requests that f
 - A workstation can end or confirm only its own reference, with the very id that it gives. It can end a link only by its latest id.
 - An accepted command does just what the table above says to references, links and assets. `REGISTER`, `HOLD`, `PASS` and `LINK` leave what they made under the id in their reply.
 - A command is accepted only if it's valid, within the quotas and from an active workstation. Such a command is never refused, provided that the caller's hold is found for `PASS`, `LINK` and `UNLINK`. Finding it is only tested.
+- No command takes a count over its quota, whether it's the caller's or a colleague's.
 - The only order that touches a reference is the one to retire its workstation, which ends them all.
 - `CONDEMN` is accepted just when the asset is in the catalog and unused. Its reply names just what it condemned, all of which leads to that asset and none of which is in use. Only `FORGET` frees such a name.
 

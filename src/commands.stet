@@ -142,7 +142,7 @@ pub fn run(
 // ## What each command means
 
 spec fn is_valid(state: State, caller: WorkstationName, command: Command, quotas: Quotas) -> Bool {
-  can_hold_more = state.references.count_under(caller) < quotas.references_each
+  can_hold_more = references_of(state, caller) < quotas.references_each
   is_active(state, caller) and match command {
     :register(asset) => not state.assets.has(asset)
       and not state.condemned.has(asset)
@@ -153,7 +153,8 @@ spec fn is_valid(state: State, caller: WorkstationName, command: Command, quotas
     :pass(asset, recipient) => assets.is_present(state, asset)
       and references.holds(state, caller, asset)
       and is_active(state, recipient)
-      and state.references.count_by(it => it.sender, caller) < quotas.handoffs_each
+      and references_of(state, recipient) < quotas.references_each
+      and handoffs_from(state, caller) < quotas.handoffs_each
     :confirm(id) => state.references.has((caller, id))
     :decline(id) => state.references.row((caller, id))?.status is some(:in_transit(_))
     :link(source, target) => assets.is_present(state, source)

@@ -40,13 +40,25 @@ test "a workstation at its quota of references can't take more, but its colleagu
   studio.create("ann", "HOLD scan")
 }
 
-test "handoffs count among their recipient's references, but still reach one that's at its quota" {
+test "a handoff takes up its recipient's room when it's announced, so it can always be confirmed" {
   var studio = Studio(Quotas { references_each: 1 })
   studio.create("ann", "REGISTER frame")
-  studio.create("ann", "PASS frame bo")
-  expect studio.send("bo", "HOLD frame") == "ERR quota"
   id = studio.create("ann", "PASS frame bo")
+  expect studio.send("bo", "HOLD frame") == "ERR quota"
+  expect studio.send("ann", "PASS frame bo") == "ERR quota"
   expect studio.send("bo", "CONFIRM {id}") == "OK"
+  expect studio.send("bo", "RELEASE {id}") == "OK"
+  studio.create("ann", "PASS frame bo")
+}
+
+test "a workstation that's already over its quota keeps its references, and can finish handoffs" {
+  var studio = Studio()
+  studio.create("ann", "REGISTER frame")
+  ids = List.filled_by(3, _ => studio.create("ann", "PASS frame bo"))
+  studio.quotas = Quotas { references_each: 1 }
+  expect studio.send("bo", "CONFIRM {ids[0]}") == "OK"
+  expect studio.send("bo", "DECLINE {ids[1]}") == "OK"
+  expect studio.list("REFERENCES bo").size == 2
 }
 
 test "confirming one handoff after another doesn't take a workstation past its quota" {

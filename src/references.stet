@@ -14,7 +14,7 @@ pub fn hold(edit state: State, caller: WorkstationName, asset: AssetName, id: Id
   }
 
   assets.check_present(state, asset)
-  if state.references.count_under(caller) >= quotas.references_each { fail Rejection.quota }
+  check_room(state, caller, quotas)
   state.references.insert((caller, id), Reference { asset, status: :held })
 }
 
@@ -44,6 +44,10 @@ pub fn check_holds(state: State, caller: WorkstationName, asset: AssetName) {
   fail Rejection.not_held
 }
 
+fn check_room(state: State, holder: WorkstationName, quotas: Quotas) {
+  if state.references.count_under(holder) >= quotas.references_each { fail Rejection.quota }
+}
+
 fn find(state: State, caller: WorkstationName, id: Id) -> Reference {
   state.references.get((caller, id)) else fail Rejection.stale
 }
@@ -65,6 +69,7 @@ pub fn pass(
 
   check_holds(state, sender, asset)
   workstations.check_active(state, recipient)
+  check_room(state, recipient, quotas)  // It's checked now, so a handoff can always be confirmed.
   if state.references.count_by(it => it.sender, sender) >= quotas.handoffs_each {
     fail Rejection.quota
   }

@@ -90,7 +90,10 @@ def reach_quotas():
             assert send("editor", "REGISTER one-more") == ["ERR quota"]
             assert send("hoarder", f"LINK {FRAMES[0]} {FRAMES[9]}") == ["ERR quota"]
             create_all("hoarder", [f"LINK {FRAMES[0]} {FRAMES[1]}"])
-        create_together(hoarders, [f"HOLD {FRAMES[0]}"] * (MAX_REFERENCES - 1))
+        create_together(hoarders, [f"HOLD {FRAMES[0]}"] * (MAX_REFERENCES - 2))
+        [handoff] = create_all("camera-0", [f"PASS {FRAMES[0]} hoarder"])
+        assert send("camera-0", f"PASS {FRAMES[0]} hoarder") == ["ERR quota"]
+        assert send("hoarder", f"CONFIRM {handoff}") == ["OK"]
         assert send("hoarder", f"HOLD {FRAMES[0]}") == ["ERR quota"]
         assert len(send("operator", "REFERENCES hoarder")) == 1 + MAX_REFERENCES + MAX_HANDOFFS
 
