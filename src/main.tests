@@ -356,19 +356,40 @@ test "a line that's cut off isn't taken for a request about a shorter name" {
   })
 }
 
+// Has the workstation ask for more listings than the network holds, and read none of them.
+fn stop_reading(name: Str) {
+  _ = id_in(send(name, "REGISTER {"x".repeat(255)}"))
+
+  // The slow disk delays the replies until it has stopped listening for them.
+  set_disk_fault(:slow(1s))
+  _ = write_bytes(name, "REGISTER scan\n" + "REFERENCES {name}\n".repeat(2_000), 100ms)
+  wait(5s)
+  set_disk_fault(:ok)
+}
+
 test "a client that stops reading holds up no change, and its own machine's queries only for a while" {
   with_server(() => {
-    _ = id_in(send("ann", "REGISTER {"x".repeat(255)}"))
-
-    // The slow disk delays the replies until Ann has stopped listening for them.
-    set_disk_fault(:slow(1s))
-    _ = write_bytes("ann", "REGISTER scan\n" + "REFERENCES ann\n".repeat(2_000), 100ms)
-    wait(5s)
-    set_disk_fault(:ok)
-
+    stop_reading("ann")
     _ = id_in(send("bo", "REGISTER frame"))
     expect write_bytes("bo", "UNUSED\n", 40s).bytes() == "ERR busy\n"
     wait(2m)
     expect send("bo", "UNUSED") == "OK 0"
+  })
+}
+
+test "a reply isn't held back while the request after it waits for the disk" {
+  first = each("HOLD frame", "HOLD missing", "UNUSED")
+  with_server(() => {
+    _ = id_in(send("ann", "REGISTER frame"))
+    set_disk_fault(:slow(1s))
+    expect send("ann", "{first}\nREGISTER scan").lines().size == 1
+  })
+}
+
+test "a saved change is answered while the query after it waits for its turn" {
+  with_server(() => {
+    stop_reading("ann")
+    reply = write_bytes("bo", "REGISTER frame\nUNUSED\n", 1s)
+    expect reply.bytes().starts_with("OK ")
   })
 }
