@@ -358,7 +358,10 @@ test "a line that's cut off isn't taken for a request about a shorter name" {
 
 // Has the workstation ask for more listings than the network holds, and read none of them.
 fn stop_reading(name: Str) {
-  _ = id_in(send(name, "REGISTER {"x".repeat(255)}"))
+  // A listing has to be over 64 KB, or the connection's buffer takes it and its turn is over.
+  asset = "x".repeat(255)
+  _ = id_in(send(name, "REGISTER {asset}"))
+  expect send(name, List.filled(250, "HOLD {asset}").join("\n")).lines().size == 250
 
   // The slow disk delays the replies until it has stopped listening for them.
   set_disk_fault(:slow(1s))

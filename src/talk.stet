@@ -44,6 +44,7 @@ pub fn handle_connection(edit connection: listener.Connection, roster: Roster) {
 
   connection.send("OK\n")
   loop {
+    connection.flush()      // The last reply mustn't wait for a request that has arrived behind it.
     connection.mark_idle()  // A shutdown doesn't wait for a connection that is between requests.
     line = connection.read_line(max_line_size)
     respond(edit connection, caller, line) catch Rejection(reason) {
