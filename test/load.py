@@ -4,6 +4,7 @@
 The test runner sets PROGRAM and PORT. slow/largest.sh raises ASSETS until every quota is reached.
 """
 import os
+import random
 import socket
 import subprocess
 import threading
@@ -15,7 +16,9 @@ MAX_ASSETS, MAX_REFERENCES, MAX_HANDOFFS = 1_000_000, 250_000, 10_000
 ASSETS = int(os.environ.get("ASSETS", 10_000))
 PORT = int(os.environ["PORT"])
 CAMERAS = [f"camera-{i}" for i in range(50)]
-FRAMES = [f"frames/{i:0248}" for i in range(ASSETS)]
+
+# The frames are chained in this order. It isn't that of their names, which the store finds easiest.
+FRAMES = [f"frames/{i:0248}" for i in random.Random(1).sample(range(ASSETS), ASSETS)]
 
 
 def token(name):
@@ -72,6 +75,24 @@ def running_server():
             server.kill()
 
 
+@contextmanager
+def repeating(caller, request, reply):
+    """Keeps a change waiting, since the store gives up on one that holds up others for too long."""
+    done = threading.Event()
+
+    def repeat():
+        while not done.wait(0.05):
+            assert send(caller, request) == [reply]
+
+    with ThreadPoolExecutor(1) as pool:
+        repeats = pool.submit(repeat)
+        try:
+            yield
+        finally:
+            done.set()
+        repeats.result()
+
+
 def shoot():
     with step(f"register {ASSETS} frames"):
         create_together(CAMERAS, [f"REGISTER {frame}" for frame in FRAMES])
@@ -111,10 +132,13 @@ def clean_up(last_reference):
         assert send("operator", f"CONDEMN {FRAMES[-1]}") == ["ERR in_use"]
 
     assert send("editor", f"RELEASE {last_reference}") == ["OK"]
-    for request in ("UNUSED", f"CONDEMN {FRAMES[0]}", "CONDEMNED"):
-        with step(f"{request.split()[0]} with every frame"):
-            reply = send("operator", request)
-        assert reply == [f"OK {ASSETS}", *FRAMES], reply[0]
+    by_name = sorted(FRAMES)
+    listings = {"UNUSED": by_name, f"CONDEMN {FRAMES[0]}": FRAMES, "CONDEMNED": by_name}
+    with repeating("editor", f"RELEASE {last_reference}", "ERR stale"):
+        for request, names in listings.items():
+            with step(f"{request.split()[0]} with every frame"):
+                reply = send("operator", request)
+            assert reply == [f"OK {ASSETS}", *names], reply[0]
     assert send("operator", f"FORGET {FRAMES[0]}") == ["OK"]
 
 
@@ -134,7 +158,7 @@ def main():
         assert server.wait(60) == 0
 
     with running_server():
-        assert send("operator", "CONDEMNED")[1:] == FRAMES[1:]
+        assert send("operator", "CONDEMNED")[1:] == sorted(FRAMES[1:])
 
 
 main()
