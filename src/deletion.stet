@@ -41,32 +41,63 @@ pub fn condemn(edit state: State, asset: AssetName) -> List<AssetName> {
 fn move_to_condemned(edit state: State, members: [AssetName]) {
   claim has_moved(old state, state, members)
 
-  for done, member in members {
-    invariant has_moved(old state, state, members[..done])
+  // The store is slow to search a table that has many unsaved edits, or to edit one out of order.
+  // So this goes by name, and finds all of the links before it removes any.
+  by_name = members.sorted()
+  links = links_from(state, by_name)
+  for done, link in links {
+    invariant every key: LinkKey {
+      state.links.row(key) == if links[..done].has(key) { none } else { (old state).links.row(key) }
+    }
 
-    _ = state.links.remove_range(:under(member))
+    state.links.remove(link)
+  }
+
+  for done, member in by_name {
+    invariant has_moved_assets(old state, state, by_name[..done])
+
     state.assets.remove(member)
     state.condemned.put(member, Asset {})
   }
 }
 
+fn links_from(state: State, sources: [AssetName]) -> List<LinkKey> {
+  claim every key: LinkKey {
+    result.has(key) == (sources.has(key.0) and state.links.has(key))
+  }
+
+  var links = List<LinkKey>()
+  for done, source in sources {
+    invariant every key: LinkKey {
+      links.has(key) == (sources[..done].has(key.0) and state.links.has(key))
+    }
+
+    links.extend(state.links.keys_in(:under(source)))
+  }
+
+  links
+}
+
 // Just these assets have been condemned, and just the links from them have gone.
 pub spec fn has_moved(before: State, after: State, members: [AssetName]) -> Bool {
-  (every name: AssetName {
+  has_moved_assets(before, after, members) and every key: LinkKey {
+    if members.has(key.0) {
+      after.links.row(key) is none
+    } else {
+      after.links.row(key) == before.links.row(key)
+    }
+  }
+}
+
+spec fn has_moved_assets(before: State, after: State, members: [AssetName]) -> Bool {
+  every name: AssetName {
     if members.has(name) {
       after.assets.row(name) is none and after.condemned.row(name) is not none
     } else {
       after.assets.row(name) == before.assets.row(name)
         and after.condemned.row(name) == before.condemned.row(name)
     }
-  })
-    and every key: LinkKey {
-      if members.has(key.0) {
-        after.links.row(key) is none
-      } else {
-        after.links.row(key) == before.links.row(key)
-      }
-    }
+  }
 }
 
 // Frees the name of an asset whose file has been removed.
