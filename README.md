@@ -63,7 +63,7 @@ A request is one line of words, and the first has to be `AUTH token`. Here Ann p
 
 A listing is `OK n` and then n lines. A rejection is `ERR word`, and [src/rejection.stet](src/rejection.stet) explains each word. The connection is closed after `ERR syntax` or a failed sign-in, and after ten idle minutes.
 
-A rejected request changes nothing, but after `ERR uncertain` or no reply, it may have been saved. Sending `HOLD` or `PASS` again then makes a second reference, so look in `REFERENCES` first.
+A rejected request changes nothing, but after `ERR uncertain` or no reply, it may have been saved. A change also goes ahead if its connection is lost, so it may show up a little later. Sending `HOLD` or `PASS` again then makes a second reference, so look in `REFERENCES` first.
 
 ## Limits
 An asset's name is a relative path of up to 255 printable ASCII characters, with no spaces or backslashes, and no part that's empty, `.` or `..`. A workstation's has up to 64 of `a-z 0-9 - _ .`. The quotas are a million assets and two million links, and for each workstation, 250,000 references, including the handoffs to it, and 10,000 unfinished handoffs that it sent.

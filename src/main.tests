@@ -324,6 +324,7 @@ test "whatever fails, a group is condemned whole or not at all" {
     _ = id_in(send("ann", "LINK scene frame"))
     expect send("ann", "RELEASE {scene}") == "OK"
     reply = simulate(() => send("operator", "CONDEMN frame"))
+    wait(10s)  // If its connection was reset, the order may still be on its way to the disk.
 
     expect send("reader", "AUTH {token_of("operator")}") == "OK"
     both = "OK 2\nframe\nscene"
