@@ -1,8 +1,10 @@
 # Notes
 
 ## Open questions
-SPEC.md is silent on these. Each has the answer that's least likely to lose a file.
+SPEC.md is silent on these. All but the first two have the answer that's least likely to lose a file.
 
+- **What should happen after a backup is restored?** The server can't tell, and has lost the references and links that were made since. So it can list an asset that's in use, and nothing should be condemned until every workstation has declared its own again. The alternative is a mode that refuses `CONDEMN` until then.
+- **May any workstation register any name?** Yes, so one could have a file listed that the server never tracked, by registering and releasing its name. The alternative is to limit each to its own folders.
 - **May a sender take a handoff back?** No, because the colleague may have the reference already. Only the recipient can finish a handoff, or an operator by retiring the recipient. It outlasts the sender's retirement too.
 - **May a workstation pick up an asset that's listed as unused?** Yes, so a list can go out of date. An operator therefore condemns an asset before removing its file. That checks it again, and refuses all later references to it.
 - **May a handoff take its recipient over its quota of references?** No. It counts as one of them from the moment it's announced, so `PASS` is refused while the sender still has the asset. The alternative is to refuse `CONFIRM`, when the colleague may be using the file already.

@@ -11,6 +11,8 @@ Build it with `stet build`. Give each caller a line in a tokens file, with its n
 
 The file is read at startup. Connections aren't encrypted, so keep the server on the studio's own network.
 
+Give it memory of at least six times the size of its data folder. With less, it goes on taking changes, but a large listing or `RETIRE` can run out of memory and lose its connection.
+
 ## The protocol
 A request is one line of words, and the first has to be `AUTH token`. Here Ann passes a scene to Bo, and lets go before he has it. Each has signed in, and the ids are shortened.
 
@@ -50,7 +52,7 @@ A request is one line of words, and the first has to be `AUTH token`. Here Ann p
 | `CONDEMN asset` | close an unused asset to new references, along with the unused ones that lead to it | a listing of the files to remove |
 | `FORGET asset` | free a condemned asset's name, once its file is gone | `OK` |
 
-**Remove a file only after it has been condemned,** since a workstation can still pick up an asset that's merely unused. Have one program do the removing, or a slower one could remove a new file that has a forgotten name.
+**Remove a file only after it has been condemned,** since a workstation can still pick up an asset that's merely unused. Have one program do the removing, or a slower one could remove a new file that has a forgotten name. A name may look like `-rf`, `*` or `$(x)`, or be a folder with live files in it. So remove just that one file, as `rm -- "$name"` does.
 
 | Anyone asks | For a listing of |
 |-|-|
@@ -63,10 +65,10 @@ A request is one line of words, and the first has to be `AUTH token`. Here Ann p
 
 A listing is `OK n` and then n lines. A rejection is `ERR word`, and [src/rejection.stet](src/rejection.stet) explains each word. The connection is closed after `ERR syntax` or a failed sign-in, and after ten idle minutes.
 
-A rejected request changes nothing, but after `ERR uncertain` or no reply, it may have been saved. A change also goes ahead if its connection is lost, so it may show up a little later. Sending `HOLD` or `PASS` again then makes a second reference, so look in `REFERENCES` first.
+A rejected request changes nothing, but after `ERR uncertain` or no reply, it may have been saved. If the connection was lost, it may even be saved a little later. Sending `HOLD` or `PASS` again then makes a second reference, so look in `REFERENCES` first.
 
 ## Limits
-An asset's name is a relative path of up to 255 printable ASCII characters, with no spaces or backslashes, and no part that's empty, `.` or `..`. A workstation's has up to 64 of `a-z 0-9 - _ .`. The quotas are a million assets and two million links, and for each workstation, 250,000 references, including the handoffs to it, and 10,000 unfinished handoffs that it sent.
+An asset's name is a relative path of up to 255 printable ASCII characters, with no spaces or backslashes, and no part that's empty, `.` or `..`. A workstation's has up to 64 of `a-z 0-9 - _ .`. The quotas are a million assets and two million links, and for each workstation, 250,000 references, including the handoffs to it, and 10,000 unfinished handoffs that it sent. Condemned assets have no quota, and take up memory until they're forgotten.
 
 With a million assets of the longest names, two million links and 1.25 million references, `WHY` took 8 seconds and a restart 13. The worst case that we know is to condemn all million assets as one group, which holds up other callers' changes for a minute and a half. That run needed 12 GB of memory, and `slow/largest.sh tmp/main 7400` repeats it. A change that holds up another for two minutes gets `ERR unsaved`, so on a slower machine, condemn a group of that size while nobody is working.
 
@@ -105,5 +107,5 @@ That a retirement is never undone is checked on every change. So are the rules o
 - Parsing, checking a token, and that no token is logged, saved or sent back.
 - Which word a rejection has, the count in `RETIRE`'s reply, and the listings of `REFERENCES`, `LINKS` and `WORKSTATIONS`.
 - That a chain is a shortest one, and that the group which `WHY` shows is the one that `CONDEMN` would take.
-- That answered changes survive races, crashes and a failing disk.
+- That answered changes survive races, crashes and a failing disk, and that a reply doesn't wait for the request after it.
 - The server at full size. The tests reach small versions of all four quotas, and test/load.py reaches the real ones on references and handoffs. Only slow/largest.sh has a million assets and two million links.
