@@ -77,7 +77,7 @@ def running_server():
 
 @contextmanager
 def repeating(caller, request, reply):
-    """Keeps a change waiting, since the store gives up on one that holds up others for too long."""
+    """Has the caller send a request over and over, and expects the same reply each time."""
     done = threading.Event()
 
     def repeat():
