@@ -1,4 +1,4 @@
-// keeper --listen HOST:PORT --data DIR --tokens FILE
+// keeper --listen HOST:PORT --data DIR --tokens FILE [--restored]
 //
 // Tracks which of a studio's assets are still in use. README.md describes the protocol.
 import cli
@@ -17,6 +17,7 @@ data Options is cli.Cli {
   listen: net.Address,  // where workstations and operators connect
   data: cli.File,  // the folder that holds the server's records
   tokens: cli.File,  // a line for each caller: its name, 0 (workstation) or 1 (operator), its token
+  restored: Bool = false,  // the data may be old, as after a backup has been put back
 }
 
 // A group whose assets refer to each other has to be condemned in one change, however large it is.

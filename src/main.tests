@@ -397,3 +397,59 @@ test "a saved change is answered while the query after it waits for its turn" {
     expect reply.bytes().starts_with("OK ")
   })
 }
+
+// ## Restoring a backup
+
+type Backup = Map<Text, List<u8>>
+
+// Stops the server, copies its data folder, and starts it again.
+fn back_up() -> Backup {
+  send_sigterm()
+  var backup = scenarios.main_host().edit_disk(disk => copy disk.files)
+  backup.retain((path, _) => path.starts_with("data/"))
+  restart()
+  backup
+}
+
+// Stops the server, and replaces its data folder with the copy.
+fn put_back(backup: Backup) {
+  send_sigterm()
+  scenarios.main_host()
+    .edit_disk(disk => disk.files.retain((path, _) => not path.starts_with("data/")))
+  for path, contents in backup { scenarios.write_file(path, contents) }
+}
+
+fn restart(is_restored: Bool = false, names: [Str] = callers) {
+  var words = arguments.map(word => "{word}")
+  if is_restored { words.push("--restored") }
+  start(words)
+  reconnect(names)
+}
+
+test "an asset that was picked up since the backup isn't offered for deletion" {
+  request = each("UNUSED", "WHY frame", "CONDEMN frame")
+  with_server(() => {
+    register_unused("frame")
+    backup = back_up()
+    _ = id_in(send("bo", "HOLD frame"))
+    expect send("operator", "CONDEMN frame") == "ERR in_use"
+
+    put_back(backup)
+    restart(is_restored: true)
+    expect send("operator", request) == "ERR recovering"
+  })
+}
+
+test "a name that has been given to a new file since the backup isn't listed as condemned" {
+  with_server(() => {
+    register_unused("frame")
+    expect send("operator", "CONDEMN frame") == "OK 1\nframe"
+    backup = back_up()
+    expect send("operator", "FORGET frame") == "OK"
+    _ = id_in(send("ann", "REGISTER frame"))
+
+    put_back(backup)
+    restart(is_restored: true)
+    expect send("operator", "CONDEMNED") == "ERR recovering"
+  })
+}
