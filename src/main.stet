@@ -9,7 +9,7 @@ import server/listener
 import server/rules
 import server/saved_state
 import ./access { Roster }
-import ./state { database }
+import ./state { database, State }
 import ./talk
 import ./workstations
 
@@ -24,6 +24,12 @@ data Options is cli.Cli {
 // The quotas bound its size.
 const store_options: saved_state.Options = saved_state.Options { max_change_bytes: system.no_limit }
 
+fn start_up(edit state: State, roster: Roster, is_restored: Bool) {
+  claim if is_restored { workstations.are_all_recovering(state) }
+
+  workstations.enroll(edit state, roster.workstations)
+}
+
 fn serve(address: net.Address, roster: Roster) {
   has_listened = listener.serve(
     address.host,
@@ -37,14 +43,19 @@ fn serve(address: net.Address, roster: Roster) {
 }
 
 fn main() {
+  // **After a restore, nobody is served until it's saved that every workstation is recovering.**
+  claim before serve(_, _) {
+    any cli.read<Options>(_, _, _, _, _) returned options {
+      saved_state.Database<State>.change<()>(_, _) returned _
+        and start_up(_, _, options.restored) returned _
+    }
+  }
+
   system.private_file_modes()  // so that this machine's other users can't read what it saves
   options = cli.read<Options>("keeper")
   roster = access.read_roster(options.tokens.path())
   with saved_state.Store = database.open_in(options.data.path(), store_options) {
-    database.change(
-      rules.no_caller(),
-      (state, _) => workstations.enroll(edit state, roster.workstations),
-    )
+    database.change(rules.no_caller(), (state, _) => start_up(edit state, roster, options.restored))
     database.upkeep().run(() => serve(options.listen, roster))
   }
 }

@@ -5,9 +5,18 @@ import ./names { AssetName, WorkstationName }
 import ./protocol { is_listing, lists, Query }
 import ./reach { is_abandoned, is_chain }
 import ./state { Link, LinkKey, Reference, ReferenceKey, State }
-import ./workstations
+import ./workstations { is_any_recovering }
 
 pub fn run(state: State, query: Query) -> Text {
+  // **While a workstation is recovering, no listing offers an asset for deletion.** A query that's
+  // added later is covered too, unless it's named here.
+  claim if is_any_recovering(state) and succeeds {
+    query is :workstations | :references(_) | :links(_)
+      or (query is :why(asset) and any lines: List<Text> {
+        result == protocol.listing(lines) and shows_use(state, lines, asset)
+      })
+  }
+
   // **No line of UNUSED names an asset that's in use,** and every abandoned one has a line.
   claim if query is :unused { succeeds and is_listing(result, reach.unused(state)) }
   claim if query is :unused and succeeds {
@@ -120,17 +129,20 @@ fn describe_link(key: LinkKey, link: Link) -> Text { "link {link.id} {key.0} {ke
 // ## What WHY's lines mean
 
 spec fn explains(state: State, lines: [Text], asset: AssetName) -> Bool {
-  (any root: ReferenceKey {
+  shows_use(state, lines, asset) or any group: Set<AssetName> {
+    is_abandoned(state, group) and group.has(asset) and shows_group(lines, group)
+  }
+}
+
+spec fn shows_use(state: State, lines: [Text], asset: AssetName) -> Bool {
+  any root: ReferenceKey {
     any chain: List<AssetName> {
       is_chain(state, chain)
         and state.references.row(root)?.asset == chain[0]
         and chain.last() == asset
         and shows_chain(state, lines, root, chain)
     }
-  })
-    or any group: Set<AssetName> {
-      is_abandoned(state, group) and group.has(asset) and shows_group(lines, group)
-    }
+  }
 }
 
 spec fn shows_chain(state: State, lines: [Text], root: ReferenceKey, chain: [AssetName]) -> Bool {

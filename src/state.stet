@@ -117,6 +117,7 @@ pub State is saved_state.Stored {
       proved require ids.only_rise(before, after)
       proved require only_holders_unlink(before, after, tx.now)
       proved require if before.is_intact() { none_is_reprieved(before, after) }
+      proved require none_is_condemned_in_recovery(before, after)
     }
   }
 }
@@ -141,6 +142,14 @@ spec fn only_holders_unlink(before: State, after: State, now: Moment) -> Bool {
 // A condemned asset has to be forgotten before its name can be in the catalog again.
 spec fn none_is_reprieved(before: State, after: State) -> Bool {
   every name: AssetName { not (before.condemned.has(name) and after.assets.has(name)) }
+}
+
+// While the server may not know all that's in use, no asset is condemned or leaves the catalog.
+spec fn none_is_condemned_in_recovery(before: State, after: State) -> Bool {
+  not workstations.is_any_recovering(before) or every name: AssetName {
+    (after.assets.has(name) or not before.assets.has(name))
+      and (before.condemned.has(name) or not after.condemned.has(name))
+  }
 }
 
 // Returns whether all the references and links that an asset had are gone. It walks the indexes of

@@ -9,6 +9,9 @@ import ./state { State }
 pub type Workstation {
   pub readonly is_retired: Bool = false,
   pub readonly last_heard: Moment? = none,
+
+  // A backup has been restored, so it may be using assets that the server has no record of.
+  pub readonly is_recovering: Bool = false,
 }
 
 pub Workstation is store.Row
@@ -24,6 +27,18 @@ pub fn enroll(edit state: State, roster: [WorkstationName]) {
 
   for name in roster {
     if not state.workstations.has(name) { state.workstations.insert(name, Workstation {}) }
+  }
+}
+
+pub spec fn is_any_recovering(state: State) -> Bool {
+  any name: WorkstationName { state.workstations.row(name)?.is_recovering == true }
+}
+
+pub spec fn are_all_recovering(state: State) -> Bool {
+  every name: WorkstationName {
+    if state.workstations.row(name) is some(workstation) {
+      workstation.is_recovering or workstation.is_retired
+    }
   }
 }
 
