@@ -10,6 +10,7 @@ limits src/main.stet
   // Only a workstation's own command breaks its silence, and only an operator's order retires it.
   only src/commands may use src/workstations.hear_from
   only src/orders may use src/workstations.retire, src/deletion.stet
+  only src/main may use src/workstations.begin_recovery
   only src/talk may use src/commands.run, src/orders.run
 
   // These would let a change return, and be answered with OK, without being saved.

@@ -6,6 +6,7 @@ import ./names { AssetName }
 import ./reach { is_abandoned, is_chain }
 import ./rejection { Rejection }
 import ./state { Asset, LinkKey, State }
+import ./workstations
 
 // Condemns an unused asset and all that lead to it, and returns their names. Those are unused too,
 // and one that was left could be picked up again with a part of it missing.
@@ -23,6 +24,7 @@ pub fn condemn(edit state: State, asset: AssetName) -> List<AssetName> {
   claim if succeeds { chains.all_lead_to(old state, result, asset) }
   claim if succeeds and (old state).is_intact() { state.is_intact() }
 
+  workstations.check_recovered(state)
   assets.check_present(state, asset)
   :abandoned(group) = chains.explain(state, asset) else fail Rejection.in_use
   prove every chain: List<AssetName> {

@@ -44,3 +44,21 @@ test "a forgotten name can be registered again, and has none of its old links" {
   expect studio.list("LINKS scan") == []
   expect studio.send("operator", "FORGET scan") == "ERR not_condemned"
 }
+
+test "during a recovery, every CONDEMN that's well formed gets the same refusal" {
+  var studio = studio_with_abandoned_scene()
+  held = studio.create("bo", "REGISTER trailer")
+  expect studio.list("CONDEMN scene") == ["scene", "scan"]
+  studio.restore()
+  for asset in ["frame", "trailer", "scene", "unknown"] {
+    expect studio.send("operator", "CONDEMN {asset}") == "ERR recovering"
+  }
+
+  expect studio.send("operator", "CONDEMN ../frame") == "ERR invalid"
+
+  // WHY is only refused where it would have called the asset unused.
+  expect studio.send("bo", "WHY frame") == "ERR recovering"
+  expect studio.list("WHY trailer") == ["hold {held} bo trailer"]
+  expect studio.send("bo", "WHY scene") == "ERR condemned"
+  expect studio.send("bo", "WHY unknown") == "ERR missing"
+}

@@ -15,6 +15,9 @@ pub fn Studio.new(quotas: Quotas = Quotas {}) -> Studio {
   Studio { state, quotas }
 }
 
+// Does what a start with --restored does.
+pub fn Studio.restore(edit self) { workstations.begin_recovery(edit @state) }
+
 // Returns the reply. A rejected request's draft is discarded.
 pub fn Studio.send(edit self, caller: Str, line: Str) -> Text {
   @requests += 1

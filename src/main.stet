@@ -28,6 +28,7 @@ fn start_up(edit state: State, roster: Roster, is_restored: Bool) {
   claim if is_restored { workstations.are_all_recovering(state) }
 
   workstations.enroll(edit state, roster.workstations)
+  if is_restored { workstations.begin_recovery(edit state) }
 }
 
 fn serve(address: net.Address, roster: Roster) {

@@ -21,6 +21,7 @@ pub fn run(edit state: State, order: Order) -> Text {
 
   claim if order is :retire(name) and succeeds {
     state.workstations.row(name)?.is_retired == true
+      and state.workstations.row(name)?.is_recovering == false
       and every key: ReferenceKey { key.0 != name or not state.references.has(key) }
   }
 
@@ -72,6 +73,7 @@ spec fn is_valid(state: State, order: Order) -> Bool {
   match order {
     :retire(name) => state.workstations.has(name)
     :condemn(asset) => assets.is_present(state, asset)
+      and not workstations.is_any_recovering(state)
       and every chain: List<AssetName> { not (is_chain(state, chain) and chain.last() == asset) }
     :forget(asset) => state.condemned.has(asset)
   }

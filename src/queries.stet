@@ -5,7 +5,7 @@ import ./names { AssetName, WorkstationName }
 import ./protocol { is_listing, lists, Query }
 import ./reach { is_abandoned, is_chain }
 import ./state { Link, LinkKey, Reference, ReferenceKey, State }
-import ./workstations { is_any_recovering }
+import ./workstations { is_any_recovering, Workstation }
 
 pub fn run(state: State, query: Query) -> Text {
   // **While a workstation is recovering, no listing offers an asset for deletion.** A query that's
@@ -18,7 +18,10 @@ pub fn run(state: State, query: Query) -> Text {
   }
 
   // **No line of UNUSED names an asset that's in use,** and every abandoned one has a line.
-  claim if query is :unused { succeeds and is_listing(result, reach.unused(state)) }
+  claim if query is :unused and not is_any_recovering(state) {
+    succeeds and is_listing(result, reach.unused(state))
+  }
+
   claim if query is :unused and succeeds {
     every chain: List<AssetName> {
       if is_chain(state, chain) {
@@ -38,7 +41,7 @@ pub fn run(state: State, query: Query) -> Text {
   }
 
   // An operator removes the files that CONDEMNED lists, so it has just the condemned ones.
-  claim if query is :condemned {
+  claim if query is :condemned and not is_any_recovering(state) {
     succeeds and any names: List<AssetName> {
       is_listing(result, names)
         and every asset: AssetName { names.has(asset) == state.condemned.has(asset) }
@@ -46,7 +49,7 @@ pub fn run(state: State, query: Query) -> Text {
   }
 
   // **WHY shows a chain that's really there,** or else a group that's really abandoned.
-  claim if query is :why(asset) { succeeds == assets.is_present(state, asset) }
+  claim if query is :why(asset) { succeeds == has_answer(state, asset) }
   claim if query is :why(asset) and succeeds {
     any lines: List<Text> {
       result == protocol.listing(lines) and explains(state, lines, asset)
@@ -57,8 +60,14 @@ pub fn run(state: State, query: Query) -> Text {
     :workstations => protocol.listing(list_workstations(state))
     :references(name) => protocol.listing(list_references(state, name))
     :links(source) => protocol.listing(list_links(state, source))
-    :unused => protocol.name_listing(reach.unused(state))
-    :condemned => protocol.name_listing(state.condemned.all().keys())
+    :unused => {
+      workstations.check_recovered(state)
+      protocol.name_listing(reach.unused(state))
+    }
+    :condemned => {
+      workstations.check_recovered(state)
+      protocol.name_listing(state.condemned.all().keys())
+    }
     :why(asset) => protocol.listing(list_reasons(state, asset))
   }
 }
@@ -66,9 +75,13 @@ pub fn run(state: State, query: Query) -> Text {
 fn list_workstations(state: State) -> List<Text> {
   state.workstations.all().to_list().map(((name, workstation)) => {
     last_heard = workstation.last_heard.map(moment => "{moment}") else "never"
-    status = if workstation.is_retired { "retired" } else { "active" }
-    "{name} {status} {state.references.count_under(name)} {last_heard}"
+    "{name} {describe_status(workstation)} {state.references.count_under(name)} {last_heard}"
   })
+}
+
+fn describe_status(workstation: Workstation) -> Str {
+  if workstation.is_retired { return "retired" }
+  if workstation.is_recovering { "recovering" } else { "active" }
 }
 
 // Lists what a workstation holds or has been sent, and then the unfinished handoffs that it sent.
@@ -86,13 +99,17 @@ fn list_links(state: State, source: AssetName) -> List<Text> {
 }
 
 fn list_reasons(state: State, asset: AssetName) -> List<Text> {
-  claim succeeds == assets.is_present(state, asset)
+  claim succeeds == has_answer(state, asset)
   claim if succeeds { explains(state, result, asset) }
+  claim if succeeds and is_any_recovering(state) { shows_use(state, result, asset) }
 
   assets.check_present(state, asset)
   match chains.explain(state, asset) {
     :kept(root, chain) => describe_chain(state, root, chain)
-    :abandoned(group) => describe_group(group)
+    :abandoned(group) => {
+      workstations.check_recovered(state)
+      describe_group(group)
+    }
   }
 }
 
@@ -127,6 +144,12 @@ fn describe_reference(key: ReferenceKey, reference: Reference) -> Text {
 fn describe_link(key: LinkKey, link: Link) -> Text { "link {link.id} {key.0} {key.1}" }
 
 // ## What WHY's lines mean
+
+// While a workstation is recovering, WHY only answers for an asset that's known to be in use.
+spec fn has_answer(state: State, asset: AssetName) -> Bool {
+  assets.is_present(state, asset)
+    and (not is_any_recovering(state) or reach.is_in_use(state, asset))
+}
 
 spec fn explains(state: State, lines: [Text], asset: AssetName) -> Bool {
   shows_use(state, lines, asset) or any group: Set<AssetName> {

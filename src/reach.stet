@@ -14,6 +14,10 @@ pub spec fn is_chain(state: State, chain: [AssetName]) -> Bool {
     and every i in 1..chain.size { state.links.row((chain[i - 1], chain[i])) is not none }
 }
 
+pub spec fn is_in_use(state: State, asset: AssetName) -> Bool {
+  any chain: List<AssetName> { is_chain(state, chain) and chain.last() == asset }
+}
+
 // No workstation or handoff refers to any of these assets, and only they link to each other.
 pub spec fn is_abandoned(state: State, group: Set<AssetName>) -> Bool {
   (every key: ReferenceKey {

@@ -9,6 +9,7 @@ pub type Rejection =
   | missing        // There's no such asset or workstation.
   | condemned      // The asset's file is being removed.
   | in_use         // A workstation or a handoff can reach the asset.
+  | recovering     // A backup has been restored, and a workstation has yet to say what it uses.
   | not_condemned  // The asset isn't one of those whose files are being removed.
   | retired        // The caller, or the colleague that it names, has been retired.
   | stale          // The id isn't in use, or isn't the caller's. Nothing was changed.

@@ -30,6 +30,28 @@ pub fn enroll(edit state: State, roster: [WorkstationName]) {
   }
 }
 
+// Has every workstation that isn't retired recover, whether or not it's still on the roster.
+pub fn begin_recovery(edit state: State) {
+  // **No reference, link or asset changes.**
+  claim identical(state, State { ..old state, workstations: state.workstations })
+  claim are_all_recovering(state)
+
+  for (name, workstation) in state.workstations.all().to_list() {
+    if not workstation.is_retired {
+      state.workstations.put(name, Workstation { ..workstation, is_recovering: true })
+    }
+  }
+}
+
+// Whatever offers an asset for deletion calls this first.
+pub fn check_recovered(state: State) {
+  claim fails == is_any_recovering(state)
+
+  if state.workstations.all().values().any(workstation => workstation.is_recovering) {
+    fail Rejection.recovering
+  }
+}
+
 pub spec fn is_any_recovering(state: State) -> Bool {
   any name: WorkstationName { state.workstations.row(name)?.is_recovering == true }
 }
@@ -57,6 +79,7 @@ pub fn hear_from(edit state: State, name: WorkstationName, now: Moment) {
 // Ends a workstation's references and the handoffs that were on their way to it, and returns how
 // many there were. The handoffs that it sent stay, because those may still arrive.
 pub fn retire(edit state: State, name: WorkstationName) -> Size {
-  state.workstations.put(name, Workstation { ..find(state, name), is_retired: true })
+  retired = Workstation { ..find(state, name), is_retired: true, is_recovering: false }
+  state.workstations.put(name, retired)
   state.references.remove_range(:under(name)).size
 }

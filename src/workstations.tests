@@ -31,3 +31,19 @@ test "a retired workstation gets no more references" {
   expect studio.send("bo", "PASS frame ann") == "ERR retired"
   expect studio.list("WORKSTATIONS")[0] == "ann retired 0 never"
 }
+
+test "after a restore, all but the retired are recovering until they're retired too" {
+  var studio = Studio()
+  expect studio.send("ann", "RELEASE {studio.create("ann", "REGISTER frame")}") == "OK"
+  expect studio.send("operator", "RETIRE cy") == "OK 0"
+  studio.restore()
+  expect studio.list("WORKSTATIONS")
+    == ["ann recovering 0 {Clock.now()}", "bo recovering 0 never", "cy retired 0 never"]
+
+  for name in ["ann", "bo"] {
+    expect studio.send("operator", "UNUSED") == "ERR recovering"
+    expect studio.send("operator", "RETIRE {name}") == "OK 0"
+  }
+
+  expect studio.list("UNUSED") == ["frame"]
+}
