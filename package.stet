@@ -7,8 +7,9 @@ limits src/main.stet
   may edit $--data
   nobody may use saved_state.Tx.skip_proof
 
-  // Only a workstation's own command breaks its silence, and only an operator's order retires it.
-  only src/commands may use src/workstations.hear_from
+  // Only a workstation's own command breaks its silence or says that it's ready, and only an
+  // operator's order retires it.
+  only src/commands may use src/workstations.hear_from, src/workstations.end_recovery
   only src/orders may use src/workstations.retire, src/deletion.stet
   only src/main may use src/workstations.begin_recovery
   only src/talk may use src/commands.run, src/orders.run

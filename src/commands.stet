@@ -7,7 +7,7 @@ import ./protocol { Command }
 import ./quotas { Quotas }
 import ./references
 import ./state { Link, LinkKey, Reference, ReferenceKey, State }
-import ./workstations
+import ./workstations { is_recovering }
 
 // Returns the reply. `new_id` sorts after all earlier ones, and names whatever the command creates.
 pub fn run(
@@ -96,6 +96,21 @@ pub fn run(
       or (name == caller and state.workstations.row(name)?.is_retired == false)
   }
 
+  // **A workstation's recovery ends with its own READY,** and no other command starts or ends one.
+  claim if succeeds {
+    every name: WorkstationName {
+      is_recovering(state, name)
+        == (is_recovering(old state, name) and not (name == caller and command is :ready))
+    }
+  }
+
+  // READY is its caller's last change, and touches no reference or link.
+  claim if succeeds { state.workstations.row(caller)?.last_heard == now }
+  claim if command is :ready {
+    identical(state.references, (old state).references)
+      and identical(state.links, (old state).links)
+  }
+
   claim if (old state).workstations.row(caller)?.is_retired == true { fails }
   claim if succeeds and (old state).is_intact() { state.is_intact() }
 
@@ -136,6 +151,10 @@ pub fn run(
       links.unlink(edit state, caller, source, target, id)
       "OK"
     }
+    :ready => {
+      workstations.end_recovery(edit state, caller)
+      "OK"
+    }
   }
 }
 
@@ -143,7 +162,7 @@ pub fn run(
 
 spec fn is_valid(state: State, caller: WorkstationName, command: Command, quotas: Quotas) -> Bool {
   can_hold_more = references_of(state, caller) < quotas.references_each
-  is_active(state, caller) and match command {
+  can_act(state, caller) and match command {
     :register(asset) => not state.assets.has(asset)
       and not state.condemned.has(asset)
       and state.assets.size() < quotas.assets
@@ -152,7 +171,7 @@ spec fn is_valid(state: State, caller: WorkstationName, command: Command, quotas
     :release(id) => state.references.row((caller, id))?.status == :held
     :pass(asset, recipient) => assets.is_present(state, asset)
       and references.holds(state, caller, asset)
-      and is_active(state, recipient)
+      and can_act(state, recipient)
       and references_of(state, recipient) < quotas.references_each
       and handoffs_from(state, caller) < quotas.handoffs_each
     :confirm(id) => state.references.has((caller, id))
@@ -164,10 +183,12 @@ spec fn is_valid(state: State, caller: WorkstationName, command: Command, quotas
     :unlink(source, target, id) => assets.is_present(state, source)
       and references.holds(state, caller, source)
       and state.links.row((source, target))?.id == id
+    :ready => true
   }
 }
 
-spec fn is_active(state: State, name: WorkstationName) -> Bool {
+// A recovering workstation can do all that an active one can.
+spec fn can_act(state: State, name: WorkstationName) -> Bool {
   state.workstations.row(name)?.is_retired == false
 }
 

@@ -9,6 +9,7 @@ import server/listener
 import server/rules
 import server/saved_state
 import ./access { Roster }
+import ./names { WorkstationName }
 import ./state { database, State }
 import ./talk
 import ./workstations
@@ -26,6 +27,15 @@ const store_options: saved_state.Options = saved_state.Options { max_change_byte
 
 fn start_up(edit state: State, roster: Roster, is_restored: Bool) {
   claim if is_restored { workstations.are_all_recovering(state) }
+
+  // **No start changes a reference, a link or an asset,** and an ordinary one starts or ends no
+  // recovery.
+  claim identical(state, State { ..old state, workstations: state.workstations })
+  claim if not is_restored {
+    every name: WorkstationName {
+      workstations.is_recovering(state, name) == workstations.is_recovering(old state, name)
+    }
+  }
 
   workstations.enroll(edit state, roster.workstations)
   if is_restored { workstations.begin_recovery(edit state) }

@@ -82,6 +82,7 @@ test "nothing is done for a caller without a valid token" {
 test "each role is kept to its own commands" {
   with_server(() => {
     expect send("operator", "REGISTER frame") == "ERR forbidden"
+    expect send("operator", "READY") == "ERR forbidden"
     expect send("ann", "RETIRE bo") == "ERR forbidden"
   })
 }

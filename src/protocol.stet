@@ -14,6 +14,7 @@ pub type Command =
   | decline(id: Id)
   | link(source: AssetName, target: AssetName)
   | unlink(source: AssetName, target: AssetName, id: Id)
+  | ready
 
 // A change that an operator asks for.
 pub type Order =
@@ -42,6 +43,7 @@ pub fn parse(line: [u8]) -> Request {
     ["LINK", source, target] => :command(:link(parse_asset(source), parse_asset(target)))
     ["UNLINK", source, target, id] =>
       :command(:unlink(parse_asset(source), parse_asset(target), parse_id(id)))
+    ["READY"] => :command(:ready)
     ["RETIRE", name] => :order(:retire(parse_workstation(name)))
     ["CONDEMN", asset] => :order(:condemn(parse_asset(asset)))
     ["FORGET", asset] => :order(:forget(parse_asset(asset)))

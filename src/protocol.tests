@@ -16,7 +16,9 @@ test "a malformed id or workstation's name is rejected, and isn't cut down to fi
 }
 
 test "a line that isn't a command is rejected" {
-  expect parse(each("", "HELLO", "register a", "REGISTER", "REGISTER a b")) fails :syntax
+  expect parse(
+    each("", "HELLO", "register a", "REGISTER", "REGISTER a b", "READY ann")
+  ) fails :syntax
   expect parse([0xff]) fails :syntax
 }
 

@@ -32,7 +32,9 @@ pub spec fn holds(state: State, holder: WorkstationName, asset: AssetName) -> Bo
 }
 
 pub fn check_holds(state: State, caller: WorkstationName, asset: AssetName) {
-  claim if succeeds { holds(state, caller, asset) }
+  claim if succeeds {
+    assets.is_present(state, asset) and holds(state, caller, asset)
+  }
 
   assets.check_present(state, asset)
   for row in state.references.all_with_key(it => it.asset, asset).under(caller) {

@@ -118,6 +118,7 @@ pub State is saved_state.Stored {
       proved require only_holders_unlink(before, after, tx.now)
       proved require if before.is_intact() { none_is_reprieved(before, after) }
       proved require none_is_condemned_in_recovery(before, after)
+      proved require silence_ends_no_recovery(before, after, tx.now)
     }
   }
 }
@@ -149,6 +150,15 @@ spec fn none_is_condemned_in_recovery(before: State, after: State) -> Bool {
   not workstations.is_any_recovering(before) or every name: AssetName {
     (after.assets.has(name) or not before.assets.has(name))
       and (before.condemned.has(name) or not after.condemned.has(name))
+  }
+}
+
+// A workstation goes on recovering until it's heard from or retired.
+spec fn silence_ends_no_recovery(before: State, after: State, now: Moment) -> Bool {
+  every name: WorkstationName {
+    if workstations.is_recovering(before, name) and not workstations.is_recovering(after, name) {
+      after.has_just_heard(name, now) or after.workstations.row(name)?.is_retired == true
+    }
   }
 }
 

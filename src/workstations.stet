@@ -43,6 +43,10 @@ pub fn begin_recovery(edit state: State) {
   }
 }
 
+pub fn end_recovery(edit state: State, name: WorkstationName) {
+  state.workstations.put(name, Workstation { ..find(state, name), is_recovering: false })
+}
+
 // Whatever offers an asset for deletion calls this first.
 pub fn check_recovered(state: State) {
   claim fails == is_any_recovering(state)
@@ -52,8 +56,12 @@ pub fn check_recovered(state: State) {
   }
 }
 
+pub spec fn is_recovering(state: State, name: WorkstationName) -> Bool {
+  state.workstations.row(name)?.is_recovering == true
+}
+
 pub spec fn is_any_recovering(state: State) -> Bool {
-  any name: WorkstationName { state.workstations.row(name)?.is_recovering == true }
+  any name: WorkstationName { is_recovering(state, name) }
 }
 
 pub spec fn are_all_recovering(state: State) -> Bool {

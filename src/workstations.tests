@@ -1,3 +1,4 @@
+import tasks
 import ./helpers { Studio }
 
 test "the workstations are listed with their references and when they were last heard from" {
@@ -27,7 +28,7 @@ test "a retired workstation gets no more references" {
   var studio = Studio()
   studio.create("bo", "REGISTER frame")
   expect studio.send("operator", "RETIRE ann") == "OK 0"
-  expect studio.send("ann", each("HOLD frame", "REGISTER scan")) == "ERR retired"
+  expect studio.send("ann", each("HOLD frame", "REGISTER scan", "READY")) == "ERR retired"
   expect studio.send("bo", "PASS frame ann") == "ERR retired"
   expect studio.list("WORKSTATIONS")[0] == "ann retired 0 never"
 }
@@ -46,4 +47,15 @@ test "after a restore, all but the retired are recovering until they're retired 
   }
 
   expect studio.list("UNUSED") == ["frame"]
+}
+
+test "READY makes just its caller active, and counts as its last change even if it was active" {
+  var studio = Studio()
+  studio.restore()
+  for _ in 0..2 {
+    _ = tasks.sleep(1h)
+    expect studio.send("bo", "READY") == "OK"
+    expect studio.list("WORKSTATIONS")
+      == ["ann recovering 0 never", "bo active 0 {Clock.now()}", "cy recovering 0 never"]
+  }
 }
