@@ -1,6 +1,6 @@
 // Compares the commands, orders and queries with a slow model that shares none of their code.
 import random
-import ./helpers { id_in, Studio }
+import ./helpers { id_in, lines_in, Studio }
 
 const stations: [Str] = ["ann", "bo", "cy"]
 const files: [Str] = ["a", "a/b", "ab", "c", "d"]
@@ -22,6 +22,7 @@ data Model {
   assets: Set<Text> = Set(),
   condemned: Set<Text> = Set(),
   retired: Set<Text> = Set(),
+  recovering: Set<Text> = Set(),
   roots: List<Root> = [],
   edges: List<Edge> = [],
 }
@@ -62,6 +63,7 @@ fn Model.command(edit self, caller: Str, line: Str, new_id: Str) -> Bool {
       at = @edges.find(Edge { id, source, target }) else return false
       _ = @edges.remove(at)
     }
+    ["READY"] => _ = @recovering.swap_remove(caller)
     [verb, id] => {
       at = @roots.find_where(root => root.id == id and root.holder == caller) else return false
       match (verb, @roots[at].sender is none) {
@@ -80,8 +82,10 @@ fn Model.order(edit self, line: Str) -> Bool {
   match line.words().list() {
     ["RETIRE", name] => {
       @retired.add(name)
+      @recovering.swap_remove(name)
       @roots.retain(root => root.holder != name)
     }
+    ["CONDEMN", _] if not @recovering.is_empty() => return false
     ["CONDEMN", asset] if @assets.has(asset) and @depth(asset) is none => {
       users = @assets.filter(user => @distance([user], asset) is not none)
       @assets.remove_all(users)
@@ -93,6 +97,22 @@ fn Model.order(edit self, line: Str) -> Bool {
   }
 
   true
+}
+
+fn Model.restore(edit self) {
+  for name in stations {
+    if not @retired.has(name) { @recovering.add(name) }
+  }
+}
+
+fn Model.status(self, name: Str) -> Str {
+  if @recovering.has(name) {
+    "recovering"
+  } else if @retired.has(name) {
+    "retired"
+  } else {
+    "active"
+  }
 }
 
 // Expects a chain that starts at a root, follows links to the asset, and is as short as any.
@@ -112,9 +132,18 @@ fn Model.expect_chain(self, asset: Str, lines: [Text]) {
 }
 
 fn Model.expect_same_answers(self, edit studio: Studio) {
-  expect studio.list("UNUSED") == @assets.keys().filter(asset => @depth(asset) is none).sorted()
-  expect studio.list("CONDEMNED") == @condemned.keys().sorted()
-  for name in stations {
+  if @recovering.is_empty() {
+    expect studio.list("UNUSED") == @assets.keys().filter(asset => @depth(asset) is none).sorted()
+    expect studio.list("CONDEMNED") == @condemned.keys().sorted()
+  } else {
+    for query in ["UNUSED", "CONDEMNED"] {
+      expect studio.send("operator", query) == "ERR recovering"
+    }
+  }
+
+  statuses = studio.list("WORKSTATIONS")
+  for i, name in stations {
+    expect statuses[i].starts_with("{name} {@status(name)} ")
     roots = @roots.filter(root => root.holder == name or root.sender == name)
     expect studio.list("REFERENCES {name}").sorted() == roots.map(root => root.line()).sorted()
   }
@@ -123,12 +152,14 @@ fn Model.expect_same_answers(self, edit studio: Studio) {
     edges = @edges.filter(edge => edge.source == asset)
     expect studio.list("LINKS {asset}").sorted() == edges.map(edge => edge.line()).sorted()
 
-    lines = studio.list("WHY {asset}")
-    if @depth(asset) is none {
+    why = studio.send("operator", "WHY {asset}")
+    if @depth(asset) is not none {
+      @expect_chain(asset, lines_in(why))
+    } else if @recovering.is_empty() {
       users = @assets.filter(user => @distance([user], asset) is not none)
-      expect lines.sorted() == users.map(user => "unused {user}").sorted()
+      expect lines_in(why).sorted() == users.map(user => "unused {user}").sorted()
     } else {
-      @expect_chain(asset, lines)
+      expect why == "ERR recovering"
     }
   }
 }
@@ -138,6 +169,7 @@ fn pick(edit rng: random.Rng, choices: [Str]) -> Text { choices[rng.below(choice
 // Returns a caller and its request, which usually names something that exists.
 fn Model.new_request(self, edit rng: random.Rng) -> (Text, Text) {
   anyone = pick(edit rng, stations)
+  if rng.below(if @recovering.is_empty() { 100 } else { 3 }) == 0 { return (anyone, "READY") }
   file = pick(edit rng, files)
   root = rng.choice(@roots) else return (anyone, "{pick(edit rng, ["REGISTER", "HOLD"])} {file}")
   caller = if rng.below(5) == 0 { anyone } else { root.holder }
@@ -157,20 +189,108 @@ fn Model.new_request(self, edit rng: random.Rng) -> (Text, Text) {
   }
 }
 
+// Sends the request to both, and expects them to agree on whether it's accepted.
+fn Model.send(edit self, edit studio: Studio, caller: Str, line: Str) {
+  reply = studio.send(caller, line)
+  is_accepted = if caller == "operator" {
+    @order(line)
+  } else {
+    @command(caller, line, reply.trim_prefix("OK "))
+  }
+
+  expect reply.starts_with("OK") == is_accepted
+}
+
 test "the server agrees with a model, while requests are repeated late" (seed: u64) {
   var studio = Studio(), model = Model {}, rng = random.new(seed), history = List<(Text, Text)>()
   for _ in 0..100 {
+    if rng.below(100) == 0 {
+      studio.restore()
+      model.restore()
+    }
+
     history.push(model.new_request(edit rng))
     (caller, line) =
       history[if rng.below(5) == 0 { rng.below(history.size) } else { history.size - 1 }]
-    reply = studio.send(caller, line)
-    is_accepted = if caller == "operator" {
-      model.order(line)
-    } else {
-      model.command(caller, line, reply.trim_prefix("OK "))
-    }
-
-    expect reply.starts_with("OK") == is_accepted
+    model.send(edit studio, caller, line)
     model.expect_same_answers(edit studio)
   }
+}
+
+// ## Restoring a backup
+// The model isn't restored, so it still knows what's really in use.
+
+fn Model.work(edit self, edit studio: Studio, edit rng: random.Rng) {
+  for _ in 0..rng.below(100) {
+    (caller, line) = @new_request(edit rng)
+    @send(edit studio, caller, line)
+  }
+}
+
+// Returns the id of a new hold, whatever the restored server believes about the name.
+fn hold_again(edit studio: Studio, name: Str, asset: Str) -> Text {
+  reply = studio.send(name, "HOLD {asset}")
+  if reply == "ERR condemned" { expect studio.send("operator", "FORGET {asset}") == "OK" }
+  if reply.starts_with("OK") { id_in(reply) } else { studio.create(name, "REGISTER {asset}") }
+}
+
+// Has a workstation declare what it uses, by the steps in README.md.
+fn Model.catch_up(self, edit studio: Studio, name: Str) {
+  // A handoff is its sender's to declare, unless that has been retired.
+  own = @roots.filter(root => {
+    if root.sender is some(sender) and not @retired.has(sender) {
+      sender == name
+    } else {
+      root.holder == name
+    }
+  })
+
+  used = @assets.keys().filter(asset => @distance(own.map(root => root.asset), asset) is not none)
+  holds = used.map(asset => hold_again(edit studio, name, asset))
+  for edge in @edges {
+    if used.has(edge.source) { studio.create(name, "LINK {edge.source} {edge.target}") }
+  }
+
+  for root in own {
+    studio.create(
+      name,
+      if root.sender == name { "PASS {root.asset} {root.holder}" } else { "HOLD {root.asset}" },
+    )
+  }
+
+  for id in holds { expect studio.send(name, "RELEASE {id}") == "OK" }
+  expect studio.send(name, "READY") == "OK"
+}
+
+fn Model.expect_nothing_in_use_is_offered(self, edit studio: Studio) {
+  for asset in @assets.keys().filter(name => @depth(name) is not none) {
+    for query in ["UNUSED", "CONDEMNED"] {
+      expect not studio.send("operator", query).lines().has(asset)
+    }
+
+    expect not studio.send("operator", "WHY {asset}").contains("unused")
+    expect studio.send("operator", "CONDEMN {asset}").starts_with("ERR")
+  }
+}
+
+test "whatever a restore has lost, nothing that's in use is ever offered for deletion" (seed: u64) {
+  var studio = Studio(), model = Model {}, rng = random.new(seed), order = copy stations
+  model.work(edit studio, edit rng)
+  backup = copy studio.state
+  model.work(edit studio, edit rng)
+  studio.state = backup
+  studio.restore()
+
+  rng.shuffle(edit order)
+  for name in order {
+    model.expect_nothing_in_use_is_offered(edit studio)
+    if model.retired.has(name) {
+      expect studio.send("operator", "RETIRE {name}").starts_with("OK")
+    } else {
+      model.catch_up(edit studio, name)
+    }
+  }
+
+  model.expect_nothing_in_use_is_offered(edit studio)
+  expect studio.send("operator", "UNUSED").starts_with("OK")
 }
