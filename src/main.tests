@@ -1,8 +1,8 @@
 // These tests run the real main on a simulated network, disk and clock.
 import tasks
 import server/scenarios {
-  checkpoint, close, power_loss, send_sigterm, set_disk_fault, move_clock, start, wait, write_bytes,
-  write_bytes_until,
+  checkpoint, close, kill, power_loss, send_sigterm, set_disk_fault, move_clock, start, wait,
+  write_bytes, write_bytes_until,
 }
 import ./helpers { id_in, lines_in }
 
@@ -17,12 +17,17 @@ fn tokens_file(roles: [(Str, Int)]) -> Text {
   roles.map(((name, role)) => "{name} {role} {token_of(name)}\n").join("")
 }
 
+fn tokens_for(names: [Str]) -> Text {
+  tokens_file(names.map(name => (name, if name == "operator" { 1 } else { 0 })))
+}
+
 // Runs the scenario with three workstations and an operator, each signed in on a connection that
 // has its name.
-fn with_server(scenario: fn()) {
-  tokens = tokens_file([("ann", 0), ("bo", 0), ("cy", 0), ("operator", 1)])
-  scenarios.run(main, settings: arguments, files: [("tokens", tokens)], () => {
-    for name in callers { sign_in(name) }
+fn with_server(scenario: fn()) { with_callers(callers, scenario) }
+
+fn with_callers(names: [Str], scenario: fn()) {
+  scenarios.run(main, settings: arguments, files: [("tokens", tokens_for(names))], () => {
+    for name in names { sign_in(name) }
     scenario()
   })
 }
@@ -404,11 +409,11 @@ test "a saved change is answered while the query after it waits for its turn" {
 type Backup = Map<Text, List<u8>>
 
 // Stops the server, copies its data folder, and starts it again.
-fn back_up() -> Backup {
+fn back_up(names: [Str] = callers) -> Backup {
   send_sigterm()
   var backup = scenarios.main_host().edit_disk(disk => copy disk.files)
   backup.retain((path, _) => path.starts_with("data/"))
-  restart()
+  restart(names)
   backup
 }
 
@@ -420,11 +425,21 @@ fn put_back(backup: Backup) {
   for path, contents in backup { scenarios.write_file(path, contents) }
 }
 
-fn restart(is_restored: Bool = false, names: [Str] = callers) {
+fn command_line(is_restored: Bool) -> List<Text> {
   var words = arguments.map(word => "{word}")
   if is_restored { words.push("--restored") }
-  start(words)
+  words
+}
+
+// Starts the server, and signs these callers in again.
+fn restart(names: [Str] = callers, is_restored: Bool = false) {
+  start(command_line(is_restored))
   reconnect(names)
+}
+
+// Returns the lines of WORKSTATIONS without their times.
+fn statuses() -> List<Text> {
+  lines_in(send("operator", "WORKSTATIONS")).map(line => "{line.cut_last(' ').0}")
 }
 
 test "an asset that was picked up since the backup isn't offered for deletion" {
@@ -452,5 +467,166 @@ test "a name that has been given to a new file since the backup isn't listed as 
     put_back(backup)
     restart(is_restored: true)
     expect send("operator", "CONDEMNED") == "ERR recovering"
+  })
+}
+
+test "a studio catches up after a restore, through a crash and changes to its tokens file" {
+  first: [Str] = ["ann", "bo", "operator"]
+  with_callers(first, () => {
+    // Ann's and Bo's latest work is lost.
+    for asset in ["a.exr", "b.exr", "c.exr"] { register_unused(asset) }
+    expect send("operator", "CONDEMN c.exr") == "OK 1\nc.exr"
+    backup = back_up(first)
+    _ = id_in(send("bo", "HOLD a.exr"))
+    expect send("operator", "FORGET c.exr") == "OK"
+    _ = id_in(send("ann", "REGISTER c.exr"))
+    put_back(backup)
+    restart(first, is_restored: true)
+    for request in ["UNUSED", "CONDEMNED", "CONDEMN a.exr", "CONDEMN nothing.exr", "WHY a.exr"] {
+      expect send("operator", request) == "ERR recovering"
+    }
+
+    expect send("operator", "WHY nothing.exr") == "ERR missing"
+    expect statuses() == ["ann recovering 0", "bo recovering 0"]
+
+    // Bo catches up.
+    hold = id_in(send("bo", "HOLD a.exr"))
+    expect send("bo", "WHY a.exr") == "OK 1\nhold {hold} bo a.exr"
+    for _ in 0..2 { expect send("bo", "READY") == "OK" }
+    expect send("operator", "READY") == "ERR forbidden"
+    expect send("operator", "UNUSED") == "ERR recovering"
+
+    // A crash ends nobody's recovery, and starts nobody's.
+    kill()
+    restart(first)
+    expect statuses() == ["ann recovering 0", "bo active 1"]
+    expect send("operator", "CONDEMN b.exr") == "ERR recovering"
+
+    // Ann catches up, once the name of her new file has been freed.
+    expect send("ann", "REGISTER c.exr") == "ERR condemned"
+    expect send("operator", "FORGET c.exr") == "OK"
+    _ = id_in(send("ann", "REGISTER c.exr"))
+    expect send("ann", "READY") == "OK"
+    expect send("operator", "UNUSED") == "OK 1\nb.exr"
+    expect send("operator", "CONDEMNED") == "OK 0"
+    expect send("operator", "CONDEMN a.exr") == "ERR in_use"
+
+    // Cy is new at the next restore, and is waited for until it's retired.
+    scenarios.write_file("tokens", tokens_for(callers))
+    restart(first, is_restored: true)
+    expect statuses() == ["ann recovering 1", "bo recovering 1", "cy recovering 0"]
+    _ = id_in(send("bo", "PASS a.exr cy"))
+    for name in ["ann", "bo"] { expect send(name, "READY") == "OK" }
+    expect send("operator", "UNUSED") == "ERR recovering"
+    expect send("operator", "RETIRE cy") == "OK 1"
+    expect send("operator", "UNUSED") == "OK 1\nb.exr"
+
+    // Cy stays retired at the one after.
+    restart(first, is_restored: true)
+    expect statuses() == ["ann recovering 1", "bo recovering 1", "cy retired 0"]
+    for name in ["ann", "bo"] { expect send(name, "READY") == "OK" }
+    expect send("operator", "CONDEMN b.exr") == "OK 1\nb.exr"
+
+    // Di is new at an ordinary start.
+    scenarios.write_file("tokens", tokens_for(["ann", "bo", "cy", "di", "operator"]))
+    restart(first)
+    expect statuses() == ["ann active 1", "bo active 1", "cy retired 0", "di active 0"]
+    expect send("operator", "CONDEMNED") == "OK 1\nb.exr"
+  })
+}
+
+test "a workstation with no token is waited for all year, but one that's added later isn't" {
+  with_server(() => {
+    scenarios.write_file("tokens", tokens_for(["ann", "operator"]))
+    restart(["ann", "operator"], is_restored: true)
+    expect send("ann", "READY") == "OK"
+    wait(1h, jumps: 10)
+    move_clock(24h * 365)
+    scenarios.write_file("tokens", tokens_for(["di", "operator"]))
+    restart(["operator"])
+    expect statuses() == ["ann active 0", "bo recovering 0", "cy recovering 0", "di active 0"]
+    expect send("operator", "UNUSED") == "ERR recovering"
+  })
+}
+
+test "an order that races with the last workstations to catch up never takes what they declare" {
+  with_server(() => {
+    register_unused("frame")
+    restart(is_restored: true)
+    expect send("cy", "READY") == "OK"
+    replies = race([
+      ("ann", "READY"),
+      ("bo", "HOLD frame\nREADY"),
+      ("cy", "UNUSED"),
+      ("operator", "CONDEMN frame"),
+    ])
+    expect replies[2] is "ERR recovering" | "OK 0"
+    expect replies[3] is "ERR recovering" | "ERR in_use"
+    expect statuses() == ["ann active 0", "bo active 1", "cy active 0"]
+  })
+}
+
+test "whatever fails during a start with --restored, it only serves once all are recovering" {
+  with_server(() => {
+    register_unused("frame")
+    send_sigterm()
+    simulate(() => start(command_line(is_restored: true)))
+    reconnect()
+    expect send("operator", "UNUSED") == "ERR recovering"
+
+    power_loss()
+    restart()
+    expect statuses() == ["ann recovering 0", "bo recovering 0", "cy recovering 0"]
+  })
+}
+
+test "a start with --restored that can't be saved serves nobody" {
+  fault: scenarios.DiskFault = each(:full, :error)
+  with_server(() => {
+    send_sigterm()
+    set_disk_fault(fault)
+    run = scenarios.run_command(command_line(is_restored: true).join(" "))
+    expect run.exit_code == 1 and run.stdout == ""
+  })
+}
+
+test "READY only counts once it's saved, and then survives a power cut" {
+  with_callers(["ann", "operator"], () => {
+    restart(["ann", "operator"], is_restored: true)
+    set_disk_fault(:full)
+    expect send("ann", "READY") == "ERR unsaved"
+    expect send("operator", "UNUSED") == "ERR recovering"
+
+    set_disk_fault(:ok)
+    expect send("ann", "READY") == "OK"
+    power_loss()
+    restart(["ann", "operator"])
+    expect send("operator", "UNUSED") == "OK 0"
+  })
+}
+
+test "a release of a reference that a restore lost can't cancel the one that's declared again" {
+  with_server(() => {
+    // The clock was fast, so it's now behind the ids in the backup, and can't tell new ones apart.
+    move_clock(24h)
+    register_unused("frame")
+    move_clock(-24h)
+    backup = back_up()
+    lost = id_in(send("bo", "HOLD frame"))
+    put_back(backup)
+    restart(is_restored: true)
+    newer = id_in(send("bo", "HOLD frame"))
+    expect send("bo", "RELEASE {lost}") == "ERR stale"
+    expect send("bo", "WHY frame") == "OK 1\nhold {newer} bo frame"
+  })
+}
+
+test "with DATA_THERE=1, the server refuses a missing data folder" {
+  with_server(() => {
+    start(["DATA_THERE=1"])
+    reconnect()
+    put_back(Map())
+    run = scenarios.run_command("DATA_THERE=1 {arguments.join(" ")}")
+    expect run.exit_code == 2 and run.stderr.contains("DATA_THERE")
   })
 }

@@ -64,8 +64,8 @@ def step(title):
 
 
 @contextmanager
-def running_server():
-    flags = ["--listen", f"127.0.0.1:{PORT}", "--data", "data", "--tokens", "tokens"]
+def running_server(*options):
+    flags = ["--listen", f"127.0.0.1:{PORT}", "--data", "data", "--tokens", "tokens", *options]
     with subprocess.Popen([os.environ["PROGRAM"], *flags], stdout=subprocess.PIPE) as server:
         try:
             with step("start"):
@@ -119,6 +119,18 @@ def reach_quotas():
         assert len(send("operator", "REFERENCES hoarder")) == 1 + MAX_REFERENCES + MAX_HANDOFFS
 
 
+def recover():
+    with step("refuse to offer anything"):
+        requests = ["UNUSED", "CONDEMNED", f"CONDEMN {FRAMES[0]}"]
+        assert send_all("operator", requests) == ["ERR recovering"] * len(requests)
+    with step("hear from all but the hoarder"), ThreadPoolExecutor(len(CAMERAS)) as pool:
+        for reply in pool.map(lambda name: send(name, "READY"), [*CAMERAS, "editor"]):
+            assert reply == ["OK"]
+    statuses = send("operator", "WORKSTATIONS")
+    assert [line.split()[0] for line in statuses if " recovering " in line] == ["hoarder"]
+    assert send("operator", "UNUSED") == ["ERR recovering"]
+
+
 def clean_up(last_reference):
     with step("retire all but the editor"):
         create_all("operator", [f"RETIRE {name}" for name in [*CAMERAS, "hoarder"]])
@@ -152,7 +164,8 @@ def main():
         reach_quotas()
         [last_reference] = create_all("editor", [f"HOLD {FRAMES[0]}"])
 
-    with running_server() as server:
+    with running_server("--restored") as server:
+        recover()
         clean_up(last_reference)
         server.terminate()
         assert server.wait(60) == 0
