@@ -26,6 +26,7 @@ data Options is cli.Cli {
 const store_options: saved_state.Options = saved_state.Options { max_change_bytes: system.no_limit }
 
 fn start_up(edit state: State, roster: Roster, is_restored: Bool) {
+  claim every name in roster.workstations { state.workstations.has(name) }
   claim if is_restored { workstations.are_all_recovering(state) }
 
   // **No start changes a reference, a link or an asset,** and an ordinary one starts or ends no
