@@ -13,8 +13,8 @@ const operator_role = 1
 
 pub type Caller = workstation(WorkstationName) | operator(Text)
 
-pub fn Caller.check_active(self, state: State) {
-  if self is :workstation(name) { workstations.check_active(state, name) }
+pub fn Caller.check_not_retired(self, state: State) {
+  if self is :workstation(name) { workstations.check_not_retired(state, name) }
 }
 
 pub type Roster {
@@ -50,6 +50,6 @@ pub fn Roster.sign_in(self, state: State, socket: net.Conn, line: [u8]) -> Calle
 
   if @operators.has(name) { return :operator(name) }
   workstation = WorkstationName.of(name) else panic("read_roster has checked each name")
-  workstations.check_active(state, workstation)
+  workstations.check_not_retired(state, workstation)
   :workstation(workstation)
 }

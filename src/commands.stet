@@ -114,7 +114,7 @@ pub fn run(
   claim if (old state).workstations.row(caller)?.is_retired == true { fails }
   claim if succeeds and (old state).is_intact() { state.is_intact() }
 
-  workstations.check_active(state, caller)
+  workstations.check_not_retired(state, caller)
   workstations.hear_from(edit state, caller, now)
   ids.use_up(edit state, new_id)
   match command {

@@ -70,7 +70,7 @@ pub fn pass(
   }
 
   check_holds(state, sender, asset)
-  workstations.check_active(state, recipient)
+  workstations.check_not_retired(state, recipient)
   check_room(state, recipient, quotas)  // It's checked now, so a handoff can always be confirmed.
   if state.references.count_by(it => it.sender, sender) >= quotas.handoffs_each {
     fail Rejection.quota

@@ -86,7 +86,7 @@ fn respond(edit connection: listener.Connection, caller: Caller, line: [u8]) {
   }
 
   request = protocol.parse(line)
-  caller.check_active(database.state())  // A connection can outlive its workstation.
+  caller.check_not_retired(database.state())  // A connection can outlive its workstation.
   match request {
     :command(command) => {
       :workstation(name) = caller else fail Rejection.forbidden

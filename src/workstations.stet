@@ -76,7 +76,7 @@ pub fn find(state: State, name: WorkstationName) -> Workstation {
   state.workstations.get(name) else fail Rejection.missing
 }
 
-pub fn check_active(state: State, name: WorkstationName) {
+pub fn check_not_retired(state: State, name: WorkstationName) {
   if find(state, name).is_retired { fail Rejection.retired }
 }
 
