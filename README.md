@@ -11,6 +11,8 @@ Build it with `stet build`. Give each caller a line in a tokens file, with its n
 
 The file is read at startup. Connections aren't encrypted, so keep the server on the studio's own network.
 
+The server creates a data folder that's missing, so a mistyped path or an unmounted disk starts it empty. After the first start, set `DATA_THERE=1` in its environment, and it refuses to start without its data.
+
 Give it memory of at least six times the size of its data folder. With less, it goes on taking changes, but a large listing or `RETIRE` can run out of memory and lose its connection.
 
 ## The protocol
@@ -45,6 +47,7 @@ A request is one line of words, and the first has to be `AUTH token`. Here Ann p
 | `DECLINE id` | refuse a handoff | `OK` |
 | `LINK source target` | say that an asset that it holds uses another | `OK id` |
 | `UNLINK source target id` | say that it no longer does | `OK` |
+| `READY` | say that it has declared all that it uses, after a restore. If it's active already, this only counts as its last change | `OK` |
 
 | An operator sends | To | Reply |
 |-|-|-|
@@ -54,6 +57,8 @@ A request is one line of words, and the first has to be `AUTH token`. Here Ann p
 
 **Remove a file only after it has been condemned,** since a workstation can still pick up an asset that's merely unused. Have one program do the removing, or a slower one could remove a new file that has a forgotten name. A name may look like `-rf`, `*` or `$(x)`, or be a folder with live files in it. So remove just that one file, as `rm -- "$name"` does.
 
+`FORGET` takes no id, so a very late one can free a name that has been registered and condemned again, while its new file is still to be removed. Look in `CONDEMNED` before you repeat one.
+
 | Anyone asks | For a listing of |
 |-|-|
 | `UNUSED` | the assets that can be deleted |
@@ -61,11 +66,39 @@ A request is one line of words, and the first has to be `AUTH token`. Here Ann p
 | `CONDEMNED` | the assets whose files are still to be removed |
 | `REFERENCES workstation` | its holds, and the unfinished handoffs to and from it |
 | `LINKS asset` | the links from it |
-| `WORKSTATIONS` | each name, `active` or `retired`, its number of references, and the time of its last change or `never` |
+| `WORKSTATIONS` | each name, `active`, `recovering` or `retired`, its number of references, and the time of its last change or `never` |
 
 A listing is `OK n` and then n lines. A rejection is `ERR word`, and [src/rejection.stet](src/rejection.stet) explains each word. The connection is closed after `ERR syntax` or a failed sign-in, and after ten idle minutes.
 
 A rejected request changes nothing, but after `ERR uncertain` or no reply, it may have been saved. If the connection was lost, it may even be saved a little later. Sending `HOLD` or `PASS` again then makes a second reference, so look in `REFERENCES` first.
+
+## Restoring a backup
+A backup is a copy of the data folder, taken while the server is stopped. It lacks all that was declared since, and the server can't tell. So the operator says so with `--restored`, and every workstation that isn't retired becomes *recovering*, whether it's in the tokens file, in the data or in both.
+
+While any is recovering, `UNUSED`, `CONDEMNED`, `CONDEMN` and a `WHY` that would say `unused` get `ERR recovering`. All else works as usual. A workstation stops recovering only by its own `READY`, or by being retired. Time, a crash or an ordinary start doesn't end it.
+
+**The operator:**
+1. Stop the server. Stop the program that removes files too, and discard any listing that it has.
+2. Replace the data folder with the backup. Keep today's tokens file, with every workstation that may be using an asset. The server can't wait for one that it has never heard of, and one that's added at a later start is active.
+3. Start the server with `--restored`. If it ends before it prints `listening on`, start it with `--restored` again. After that leave the option out, since each start with it makes them all recover again.
+4. Tell the workstations to catch up. When one asks, `FORGET` a name that came back condemned, and **don't remove its file,** which is a new one.
+5. `RETIRE` again any that was retired since the backup. Follow the rest in `WORKSTATIONS`. Retire one that doesn't answer only if it's gone for good, since what it alone uses can then be deleted.
+6. When none is recovering, start removing files again, from a new listing.
+
+**A workstation:**
+1. Read its `REFERENCES`. Ids from after the backup are gone, and ones that it has released since are back.
+2. `HOLD` each asset that it uses and doesn't hold there. After `ERR missing`, `REGISTER` it. After `ERR condemned`, have the operator `FORGET` the name, and then `REGISTER` it.
+3. `PASS` again each unfinished handoff that it sent and that's missing, and give the colleague the new id. If it has let go of the asset, it takes a hold as in step 2 first. `CONFIRM` or `DECLINE` again the handoffs to it that came back unfinished, and `HOLD` an asset whose sender has been retired and can't pass it again.
+4. Check the `LINKS` of all those assets against their files, and `LINK` what's missing. Do the same for the assets that they use, all the way down, whoever first linked them. For that it has to hold each source, and each target has to be registered, as in step 2.
+5. `RELEASE` the holds that it doesn't need, and `UNLINK` what's no longer true. One that's left only keeps a file for longer.
+6. Send `READY`, once each of its declarations has been answered with `OK`. `READY` is accepted even if one just before it was refused. If the connection is lost first, begin again at step 1, as there may have been another restore.
+
+**What the server can't know:**
+- Without `--restored` it trusts its data, even if that's old or cut short, and can list an asset that's in use. So use the option after any damage to the folder too.
+- It takes each `READY` on trust. What nobody declared can be deleted, and an unused asset may lack links that were made since the backup.
+- It can't know which files were removed since the backup. Their names may be back in the catalog, where they can be held, or in `CONDEMNED`. Files that were registered since, and that nobody declares, aren't tracked at all.
+
+A release from before `--restored` won't open data in which a workstation has been recovering.
 
 ## Limits
 An asset's name is a relative path of up to 255 printable ASCII characters, with no spaces or backslashes, and no part that's empty, `.` or `..`. A workstation's has up to 64 of `a-z 0-9 - _ .`. The quotas are a million assets and two million links, and for each workstation, 250,000 references, including the handoffs to it, and 10,000 unfinished handoffs that it sent. Condemned assets have no quota, and take up memory until they're forgotten.
@@ -80,16 +113,23 @@ The proofs assume that the store works as it says. They're about requests that f
 - A link ends only when a workstation that holds its source is heard from, or when the source leaves the catalog.
 - No two changes give the same id, even if its reference has ended in between (ids.stet). This rests on the check below.
 - No reference or link involves an asset that's condemned or forgotten, and a condemned asset can't go straight back into the catalog.
+- While a workstation is recovering, no asset is condemned or leaves the catalog. It stops recovering only at a moment when it's heard from, or once it's retired.
+
+**Of a start** (main.stet):
+- With `--restored`, nobody is served until the change at startup has been saved, and that leaves every workstation in the data or on the roster recovering or retired. Without the option, it starts or ends no recovery.
+- No start changes a reference, a link or an asset.
 
 **Of commands and orders** (commands.stet, orders.stet):
 - A workstation can end or confirm only its own reference, with the very id that it gives. It can end a link only by its latest id.
 - An accepted command does just what the table above says to references, links and assets. `REGISTER`, `HOLD`, `PASS` and `LINK` leave what they made under the id in their reply.
-- A command is accepted only if it's valid, within the quotas and from an active workstation. Such a command is never refused, provided that the caller's hold is found for `PASS`, `LINK` and `UNLINK`. Finding it is only tested.
+- A command is accepted only if it's valid, within the quotas and from a workstation that isn't retired. Such a command is never refused, provided that the caller's hold is found for `PASS`, `LINK` and `UNLINK`. Finding it is only tested.
 - No command takes a count over its quota, whether it's the caller's or a colleague's.
+- `READY` ends its caller's recovery, counts as its last change, and touches no reference or link. No other command starts or ends a recovery, and the only order that changes a workstation is the one to retire it.
 - The only order that touches a reference is the one to retire its workstation, which ends them all.
-- `CONDEMN` is accepted just when the asset is in the catalog and unused. Its reply names just what it condemned, all of which leads to that asset and none of which is in use. Only `FORGET` frees such a name.
+- `CONDEMN` is accepted just when the asset is in the catalog and unused, and no workstation is recovering. Its reply names just what it condemned, all of which leads to that asset and none of which is in use. Only `FORGET` frees such a name.
 
 **Of the listings** (queries.stet):
+- While a workstation is recovering, `UNUSED` and `CONDEMNED` are refused, and `WHY` answers just when it has a chain to show. At other times, the first two always answer, and `WHY` does for any asset in the catalog.
 - `UNUSED` has no line for an asset that a workstation or an unfinished handoff can reach. It has one for all the rest of the catalog, including groups that refer only to each other.
 - `CONDEMNED` lists just the condemned assets.
 - `WHY` shows a chain that's really there, with its real ids, or else a group that nobody can reach. That an id has no line break in it rests on the store.
@@ -104,8 +144,9 @@ Each command checks that the store's new id sorts after the last one that was sa
 That a retirement is never undone is checked on every change. So are the rules on silence, on ids and on what may refer to an asset, which are proved too. A change that breaks one isn't saved.
 
 ## What's only tested
-- Parsing, checking a token, and that no token is logged, saved or sent back.
+- Parsing, reading the options and the tokens file, checking a token, and that no token is logged, saved or sent back.
 - Which word a rejection has, the count in `RETIRE`'s reply, and the listings of `REFERENCES`, `LINKS` and `WORKSTATIONS`.
 - That a chain is a shortest one, and that the group which `WHY` shows is the one that `CONDEMN` would take.
 - That answered changes survive races, crashes and a failing disk, and that a reply doesn't wait for the request after it.
+- That the steps of a restore bring back all that's in use. The proofs only go by the references and links that the server has.
 - The server at full size. The tests reach small versions of all four quotas, and test/load.py reaches the real ones on references and handoffs. Only slow/largest.sh has a million assets and two million links.
