@@ -129,7 +129,7 @@ The proofs assume that the store works as it says. They're about requests that f
 - `CONDEMN` is accepted just when the asset is in the catalog and unused, and no workstation is recovering. Its reply names just what it condemned, all of which leads to that asset and none of which is in use. Only `FORGET` frees such a name.
 
 **Of the listings** (queries.stet):
-- While a workstation is recovering, `UNUSED` and `CONDEMNED` are refused, and `WHY` answers just when it has a chain to show. At other times, the first two always answer, and `WHY` does for any asset in the catalog.
+- While a workstation is recovering, `UNUSED` and `CONDEMNED` are refused, and `WHY` answers just when it has a chain to show. At other times, unless the server is busy, the first two answer, and `WHY` does for any asset in the catalog.
 - `UNUSED` has no line for an asset that a workstation or an unfinished handoff can reach. It has one for all the rest of the catalog, including groups that refer only to each other.
 - `CONDEMNED` lists just the condemned assets.
 - `WHY` shows a chain that's really there, with its real ids, or else a group that nobody can reach. That an id has no line break in it rests on the store.
