@@ -1,7 +1,7 @@
 # Notes
 
 ## Open questions
-- **Should rules 1, 6 and 7 hold for what a restore has lost?** They can't, from the server's data alone. It takes each `READY` on trust, and what was condemned or retired since the backup has to be ordered again. README.md's steps cover that. The alternative is to keep a record of those orders outside the data folder.
+None.
 
 ## Rules that must always hold
 1. An asset is never listed for deletion while a workstation or an unfinished handoff can reach it.
@@ -13,6 +13,11 @@
 7. What the server has answered with OK survives a crash or a power cut.
 8. After a start with `--restored`, no reply offers an asset for deletion until every workstation that was then recovering has sent `READY` or been retired.
 9. Starting with `--restored` and sending `READY` never end or change a reference or a link.
+10. `SWEEP` never condemns an asset that's outside its folder, that's in use, or that an asset left in the catalog leads to. It condemns all the others.
+11. `KEEPS workstation` names exactly the assets that retiring it at that moment would add to `UNUSED`.
+12. A total counts each of its assets once, however many references or links reach it, and no size affects what can be deleted.
+
+After a restore, these rules go by the restored data and what's declared after it. No record is kept outside the data folder.
 
 ## Other rules
 - Any workstation may register any name. So one could have a file listed that the server never tracked, by registering and releasing its name.
@@ -32,4 +37,6 @@
 - Condemning can't be undone. To keep the file, forget the asset, and register it and its links again.
 - During a recovery, `WHY` on a condemned name still gets `ERR condemned`.
 - A listing shows one moment's saved state. Four are served at a time, and one for each address. A query that waits 30 seconds for its turn gets `ERR busy`.
+- `SWEEP` is an order, so like `CONDEMN` it waits for other changes, and not for a listing's turn.
+- A size may have leading zeros, which count toward its 15 digits and aren't shown.
 - An order that's carried out is logged with its operator's name.
