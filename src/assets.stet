@@ -1,6 +1,7 @@
 // The catalog of assets.
-import ./names { AssetName }
+import ./names { AssetName, FileSize, WorkstationName }
 import ./quotas { Quotas }
+import ./references
 import ./rejection { Rejection }
 import ./state { Asset, State }
 
@@ -9,6 +10,11 @@ pub fn register(edit state: State, asset: AssetName, quotas: Quotas) {
   if state.assets.has(asset) { fail Rejection.exists }
   if state.assets.size() >= quotas.assets { fail Rejection.quota }
   state.assets.insert(asset, Asset {})
+}
+
+pub fn record_size(edit state: State, caller: WorkstationName, asset: AssetName, bytes: FileSize) {
+  references.check_holds(state, caller, asset)
+  state.assets.put(asset, Asset { bytes })
 }
 
 pub spec fn is_present(state: State, asset: AssetName) -> Bool {

@@ -6,7 +6,7 @@ import ./names { AssetName, Id, WorkstationName }
 import ./protocol { Command }
 import ./quotas { Quotas }
 import ./references
-import ./state { Link, LinkKey, Reference, ReferenceKey, State }
+import ./state { Asset, Link, LinkKey, Reference, ReferenceKey, State }
 import ./workstations { is_recovering }
 
 // Returns the reply. `new_id` sorts after all earlier ones, and names whatever the command creates.
@@ -45,7 +45,7 @@ pub fn run(
   // rows `under` keeps in a walk of an index.
   claim if succeeds { is_valid(old state, caller, command, quotas) }
   claim if is_valid(old state, caller, command, quotas) {
-    succeeds or (fails :not_held and command is :pass(_, _) | :link(_, _) | :unlink(_, _, _))
+    succeeds or (fails :not_held and needs_hold(command))
   }
 
   // **No series of commands can go over a quota,** whether it's the caller's or a colleague's.
@@ -81,7 +81,7 @@ pub fn run(
 
   claim if succeeds {
     every name: AssetName {
-      state.assets.has(name) == ((old state).assets.has(name) or command == :register(name))
+      state.assets.row(name) == asset_after(old state, command, name)
     }
   }
 
@@ -151,6 +151,10 @@ pub fn run(
       links.unlink(edit state, caller, source, target, id)
       "OK"
     }
+    :size(asset, bytes) => {
+      assets.record_size(edit state, caller, asset, bytes)
+      "OK"
+    }
     :ready => {
       workstations.end_recovery(edit state, caller)
       "OK"
@@ -183,6 +187,7 @@ spec fn is_valid(state: State, caller: WorkstationName, command: Command, quotas
     :unlink(source, target, id) => assets.is_present(state, source)
       and references.holds(state, caller, source)
       and state.links.row((source, target))?.id == id
+    :size(asset, _) => assets.is_present(state, asset) and references.holds(state, caller, asset)
     :ready => true
   }
 }
@@ -205,6 +210,18 @@ spec fn handoffs_from(state: State, sender: WorkstationName) -> Int {
 
 spec fn creates(command: Command) -> Bool {
   command is :register(_) | :hold(_) | :pass(_, _) | :link(_, _)
+}
+
+spec fn needs_hold(command: Command) -> Bool {
+  command is :pass(_, _) | :link(_, _) | :unlink(_, _, _) | :size(_, _)
+}
+
+spec fn asset_after(before: State, command: Command, name: AssetName) -> Asset? {
+  match command {
+    :register(asset) if asset == name => Asset { bytes: none }
+    :size(asset, bytes) if asset == name => Asset { bytes }
+    else => before.assets.row(name)
+  }
 }
 
 spec fn reference_after(

@@ -5,7 +5,7 @@ import ./chains
 import ./names { AssetName }
 import ./reach { is_abandoned, is_chain }
 import ./rejection { Rejection }
-import ./state { Asset, LinkKey, State }
+import ./state { LinkKey, State }
 import ./workstations
 
 // Condemns an unused asset and all that lead to it, and returns their names. Those are unused too,
@@ -44,8 +44,9 @@ fn move_to_condemned(edit state: State, members: [AssetName]) {
   claim has_moved(old state, state, members)
 
   // The store is slow to search a table that has many unsaved edits, or to edit one out of order.
-  // So this goes by name, and finds all of the links before it removes any.
+  // So this goes by name, and finds all of the rows and links before it removes any.
   by_name = members.sorted()
+  rows = by_name.map(member => state.assets.get(member) else panic("each is in the catalog"))
   links = links_from(state, by_name)
   for done, link in links {
     invariant every key: LinkKey {
@@ -59,7 +60,7 @@ fn move_to_condemned(edit state: State, members: [AssetName]) {
     invariant has_moved_assets(old state, state, by_name[..done])
 
     state.assets.remove(member)
-    state.condemned.put(member, Asset {})
+    state.condemned.put(member, rows[done])
   }
 }
 
@@ -80,7 +81,7 @@ fn links_from(state: State, sources: [AssetName]) -> List<LinkKey> {
   links
 }
 
-// Just these assets have been condemned, and just the links from them have gone.
+// Just these assets have been condemned, with their sizes, and just the links from them have gone.
 pub spec fn has_moved(before: State, after: State, members: [AssetName]) -> Bool {
   has_moved_assets(before, after, members) and every key: LinkKey {
     if members.has(key.0) {
@@ -94,7 +95,9 @@ pub spec fn has_moved(before: State, after: State, members: [AssetName]) -> Bool
 spec fn has_moved_assets(before: State, after: State, members: [AssetName]) -> Bool {
   every name: AssetName {
     if members.has(name) {
-      after.assets.row(name) is none and after.condemned.row(name) is not none
+      after.assets.row(name) is none
+        and after.condemned.row(name) is not none
+        and after.condemned.row(name) == before.assets.row(name)
     } else {
       after.assets.row(name) == before.assets.row(name)
         and after.condemned.row(name) == before.condemned.row(name)

@@ -20,3 +20,6 @@ fn is_workstation_name(text: Str) -> Bool {
 // The server gives each reference and link an id that it has never used before. A release names
 // that id, so however late it arrives, it can't be taken for the release of a newer reference.
 pub type Id = Text where 1 <= it.size <= 64
+
+// A number of bytes, of up to 15 digits. A million of them overflow an Int, so a total is an i128.
+pub type FileSize = Int where 0 <= it <= 999_999_999_999_999

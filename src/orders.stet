@@ -44,10 +44,11 @@ pub fn run(edit state: State, order: Order) -> Text {
     }
   }
 
-  // No other order changes the catalog, and a condemned asset stays so until it's forgotten.
+  // No other order changes the catalog, and a condemned asset stays as it is until it's forgotten.
   claim if order is not :condemn(_) and succeeds {
     identical(state.assets, (old state).assets) and every asset: AssetName {
-      state.condemned.has(asset) == ((old state).condemned.has(asset) and order != :forget(asset))
+      state.condemned.row(asset)
+        == if order == :forget(asset) { none } else { (old state).condemned.row(asset) }
     }
   }
 

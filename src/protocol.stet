@@ -1,5 +1,5 @@
 // Parses requests and frames listings. README.md lists the commands.
-import ./names { AssetName, Id, WorkstationName }
+import ./names { AssetName, FileSize, Id, WorkstationName }
 import ./rejection { Rejection }
 
 pub type Request = command(Command) | order(Order) | query(Query)
@@ -14,6 +14,7 @@ pub type Command =
   | decline(id: Id)
   | link(source: AssetName, target: AssetName)
   | unlink(source: AssetName, target: AssetName, id: Id)
+  | size(asset: AssetName, bytes: FileSize)
   | ready
 
 // A change that an operator asks for.
@@ -43,6 +44,7 @@ pub fn parse(line: [u8]) -> Request {
     ["LINK", source, target] => :command(:link(parse_asset(source), parse_asset(target)))
     ["UNLINK", source, target, id] =>
       :command(:unlink(parse_asset(source), parse_asset(target), parse_id(id)))
+    ["SIZE", asset, bytes] => :command(:size(parse_asset(asset), parse_size(bytes)))
     ["READY"] => :command(:ready)
     ["RETIRE", name] => :order(:retire(parse_workstation(name)))
     ["CONDEMN", asset] => :order(:condemn(parse_asset(asset)))
@@ -62,6 +64,11 @@ fn parse_id(word: Str) -> Id { Id.of(word) else fail Rejection.invalid }
 
 fn parse_workstation(word: Str) -> WorkstationName {
   WorkstationName.of(word) else fail Rejection.invalid
+}
+
+fn parse_size(word: Str) -> FileSize {
+  if word.size > 15 { fail Rejection.invalid }
+  word.parse_digits(10) else fail Rejection.invalid
 }
 
 // A listing is "OK" and the number of its lines, and then those lines.

@@ -15,6 +15,13 @@ test "a malformed id or workstation's name is rejected, and isn't cut down to fi
   ) fails :invalid
 }
 
+test "a size is 1 to 15 decimal digits" {
+  expect parse_size(each("0", "000000000000000")) == 0
+  expect parse_size("999999999999999") == 999_999_999_999_999
+  word = each("-1", "-0", "+5", "1.5", "1e3", "1_000", "0x10", "1000000000000000", "0".repeat(16))
+  expect parse("SIZE frame {word}") fails :invalid
+}
+
 test "a line that isn't a command is rejected" {
   expect parse(
     each("", "HELLO", "register a", "REGISTER", "REGISTER a b", "READY ann")

@@ -2,11 +2,12 @@
 import server/saved_state
 import server/store
 import ./ids
-import ./names { AssetName, Id, WorkstationName }
+import ./names { AssetName, FileSize, Id, WorkstationName }
 import ./workstations { Workstation }
 
-// The server knows nothing about an asset's file but its name, which is the row's key.
-pub data Asset {}
+// The server never sees an asset's file. Its name is the row's key, and its size is the last that a
+// workstation gave, or none if it's unsized.
+pub data Asset { bytes: FileSize? = none }
 
 // A reference is stored under the workstation that it belongs to.
 pub type ReferenceKey = (WorkstationName, Id)
