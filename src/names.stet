@@ -11,6 +11,13 @@ fn is_asset_name(text: Str) -> Bool {
     and text.split('/').all(part => part != "" and part != "." and part != "..")
 }
 
+// A folder is an asset's name and a slash, or else a slash alone.
+pub type Folder = Text where is_folder(it)
+
+fn is_folder(text: Str) -> Bool {
+  text.strip_suffix("/") is some(path) and (path == "" or is_asset_name(path))
+}
+
 pub type WorkstationName = Text where is_workstation_name(it)
 
 fn is_workstation_name(text: Str) -> Bool {

@@ -1,5 +1,6 @@
 // Parses requests and frames listings. README.md lists the commands.
-import ./names { AssetName, FileSize, Id, WorkstationName }
+import ./folders
+import ./names { AssetName, FileSize, Folder, Id, WorkstationName }
 import ./rejection { Rejection }
 
 pub type Request = command(Command) | order(Order) | query(Query)
@@ -28,8 +29,8 @@ pub type Query =
   | workstations
   | references(workstation: WorkstationName)
   | links(source: AssetName)
-  | unused
-  | condemned
+  | unused(folder: Folder)
+  | condemned(folder: Folder)
   | why(asset: AssetName)
 
 pub fn parse(line: [u8]) -> Request {
@@ -52,14 +53,17 @@ pub fn parse(line: [u8]) -> Request {
     ["WORKSTATIONS"] => :query(:workstations)
     ["REFERENCES", name] => :query(:references(parse_workstation(name)))
     ["LINKS", asset] => :query(:links(parse_asset(asset)))
-    ["UNUSED"] => :query(:unused)
-    ["CONDEMNED"] => :query(:condemned)
+    ["UNUSED"] => :query(:unused(folders.everything))
+    ["UNUSED", folder] => :query(:unused(parse_folder(folder)))
+    ["CONDEMNED"] => :query(:condemned(folders.everything))
+    ["CONDEMNED", folder] => :query(:condemned(parse_folder(folder)))
     ["WHY", asset] => :query(:why(parse_asset(asset)))
     else => fail Rejection.syntax
   }
 }
 
 fn parse_asset(word: Str) -> AssetName { AssetName.of(word) else fail Rejection.invalid }
+fn parse_folder(word: Str) -> Folder { Folder.of(word) else fail Rejection.invalid }
 fn parse_id(word: Str) -> Id { Id.of(word) else fail Rejection.invalid }
 
 fn parse_workstation(word: Str) -> WorkstationName {

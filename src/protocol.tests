@@ -15,6 +15,13 @@ test "a malformed id or workstation's name is rejected, and isn't cut down to fi
   ) fails :invalid
 }
 
+test "a folder is an asset's name and a slash, or a slash alone" {
+  folder = each("/", "ep1/", "ep1/sh1/", "x".repeat(255) + "/")
+  expect parse_folder(folder) == folder
+  word = each("ep1", "ep1//", "//", "/ep1/", "./", "ep1/../", "a\\b/", "x".repeat(256) + "/")
+  expect parse("{each("UNUSED", "CONDEMNED")} {word}") fails :invalid
+}
+
 test "a size is 1 to 15 decimal digits" {
   expect parse_size(each("0", "000000000000000")) == 0
   expect parse_size("999999999999999") == 999_999_999_999_999

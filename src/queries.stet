@@ -1,6 +1,7 @@
 // The commands that only read. Each replies with a listing.
 import ./assets
 import ./chains
+import ./folders
 import ./names { AssetName, WorkstationName }
 import ./protocol { is_listing, lists, Query }
 import ./reach { is_abandoned, is_chain }
@@ -17,12 +18,13 @@ pub fn run(state: State, query: Query) -> Text {
       })
   }
 
-  // **No line of UNUSED names an asset that's in use,** and every abandoned one has a line.
-  claim if query is :unused and not is_any_recovering(state) {
-    succeeds and is_listing(result, reach.unused(state))
+  // **No line of UNUSED names an asset that's in use,** and every abandoned one in the folder has a
+  // line.
+  claim if query is :unused(folder) and not is_any_recovering(state) {
+    succeeds and is_listing(result, reach.unused(state, folder))
   }
 
-  claim if query is :unused and succeeds {
+  claim if query is :unused(_) and succeeds {
     every chain: List<AssetName> {
       if is_chain(state, chain) {
         every asset in chain { not lists(result, asset) }
@@ -30,21 +32,24 @@ pub fn run(state: State, query: Query) -> Text {
     }
   }
 
-  claim if query is :unused and succeeds {
+  claim if query is :unused(folder) and succeeds {
     every group: Set<AssetName> {
       if is_abandoned(state, group) {
         every asset: AssetName {
-          if group.has(asset) and state.assets.has(asset) { lists(result, asset) }
+          if group.has(asset) and state.assets.has(asset) {
+            lists(result, asset) == folders.contains(folder, asset)
+          }
         }
       }
     }
   }
 
-  // An operator removes the files that CONDEMNED lists, so it has just the condemned ones.
-  claim if query is :condemned and not is_any_recovering(state) {
+  // An operator removes the files that CONDEMNED lists, so it has just the folder's condemned ones.
+  claim if query is :condemned(folder) and not is_any_recovering(state) {
     succeeds and any names: List<AssetName> {
-      is_listing(result, names)
-        and every asset: AssetName { names.has(asset) == state.condemned.has(asset) }
+      is_listing(result, names) and every asset: AssetName {
+        names.has(asset) == (state.condemned.has(asset) and folders.contains(folder, asset))
+      }
     }
   }
 
@@ -60,13 +65,13 @@ pub fn run(state: State, query: Query) -> Text {
     :workstations => protocol.listing(list_workstations(state))
     :references(name) => protocol.listing(list_references(state, name))
     :links(source) => protocol.listing(list_links(state, source))
-    :unused => {
+    :unused(folder) => {
       workstations.check_recovered(state)
-      protocol.name_listing(reach.unused(state))
+      protocol.name_listing(reach.unused(state, folder))
     }
-    :condemned => {
+    :condemned(folder) => {
       workstations.check_recovered(state)
-      protocol.name_listing(state.condemned.all().keys())
+      protocol.name_listing(folders.names_in(state.condemned, folder))
     }
     :why(asset) => protocol.listing(list_reasons(state, asset))
   }

@@ -1,5 +1,6 @@
 // Decides which assets are still in use.
-import ./names { AssetName }
+import ./folders
+import ./names { AssetName, Folder }
 import ./state { LinkKey, ReferenceKey, State }
 
 // A workstation holds the asset, or an unfinished handoff carries it.
@@ -28,8 +29,8 @@ pub spec fn is_abandoned(state: State, group: Set<AssetName>) -> Bool {
     }
 }
 
-// Returns the assets that can be deleted, in the order of their names.
-pub fn unused(state: State) -> List<AssetName> {
+// Returns the folder's assets that can be deleted, in the order of their names.
+pub fn unused(state: State, folder: Folder) -> List<AssetName> {
   // **Nothing in use is listed,** however long the chain that leads to it.
   claim every chain: List<AssetName> {
     if is_chain(state, chain) {
@@ -37,16 +38,18 @@ pub fn unused(state: State) -> List<AssetName> {
     }
   }
 
-  // **Everything else is,** including groups that refer only to each other.
+  // **Everything else in the folder is,** including groups that refer only to each other.
   claim every group: Set<AssetName> {
     if is_abandoned(state, group) {
       every asset: AssetName {
-        if group.has(asset) and state.assets.row(asset) is not none { result.has(asset) }
+        if group.has(asset) and state.assets.row(asset) is not none {
+          result.has(asset) == folders.contains(folder, asset)
+        }
       }
     }
   }
 
-  claim every asset in result { state.assets.row(asset) is not none }
+  claim every asset in result { state.assets.has(asset) and folders.contains(folder, asset) }
 
   live = live_assets(state)
   prove every chain: List<AssetName> {
@@ -57,7 +60,7 @@ pub fn unused(state: State) -> List<AssetName> {
     chain_stays_inside(state, live, chain, chain.size)
   }
 
-  state.assets.all().keys().filter(asset => not live.has(asset))
+  folders.names_in(state.assets, folder).filter(asset => not live.has(asset))
 }
 
 // The set has each asset that's referred to, and whatever its own assets link to.

@@ -1,0 +1,19 @@
+// A folder isn't stored. It stands for the names that begin with it, at any depth.
+import server/store
+import ./names { AssetName, Folder }
+import ./state { Asset }
+
+pub const everything: Folder = "/"
+
+pub fn contains(folder: Folder, name: AssetName) -> Bool {
+  folder == everything or name.starts_with(folder)
+}
+
+// Returns the names in order. It doesn't visit the rest of the table.
+pub fn names_in(table: store.Table<AssetName, Asset>, folder: Folder) -> List<AssetName> {
+  claim every name: AssetName {
+    result.has(name) == (table.has(name) and contains(folder, name))
+  }
+
+  table.keys_in(if folder == everything { :all } else { :prefix(folder) })
+}
