@@ -74,7 +74,7 @@ fn chain_from(state: State, found: Set<AssetName>, leads_to: [Int], start: Int) 
   chain
 }
 
-fn first_reference(state: State, asset: AssetName) -> ReferenceKey? {
+pub fn first_reference(state: State, asset: AssetName) -> ReferenceKey? {
   claim if result is some(key) {
     state.references.row(key)?.asset == asset
   } else {
@@ -86,7 +86,7 @@ fn first_reference(state: State, asset: AssetName) -> ReferenceKey? {
   none
 }
 
-fn sources_of(state: State, target: AssetName) -> List<AssetName> {
+pub fn sources_of(state: State, target: AssetName) -> List<AssetName> {
   claim every source: AssetName {
     result.has(source) == (state.links.row((source, target)) is not none)
   }

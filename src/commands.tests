@@ -3,7 +3,8 @@ import random
 import ./helpers { id_in, lines_in, Studio }
 
 const stations: [Str] = ["ann", "bo", "cy"]
-const files: [Str] = ["a", "a/b", "ab", "c", "d"]
+const files: [Str] = ["a", "a/b", "a/c", "a/d/e", "a.b/c", "ab"]
+const folder_names: [Str] = ["/", "a.b/", "a/", "a/d/", "ab/"]
 
 // A hold has no sender, and an unfinished handoff has one.
 data Root { id: Text, holder: Text, asset: Text, sender: Text? = none }
@@ -43,6 +44,12 @@ fn Model.distance(self, starts: [Text], asset: Str) -> Int? {
 }
 
 fn Model.depth(self, asset: Str) -> Int? { @distance(@roots.map(root => root.asset), asset) }
+
+fn is_inside(asset: Str, folder: Str) -> Bool { folder == "/" or asset.starts_with(folder) }
+
+fn Model.unused(self) -> List<Text> {
+  @assets.keys().filter(asset => @depth(asset) is none).sorted()
+}
 
 // Returns whether the request should be accepted.
 fn Model.command(edit self, caller: Str, line: Str, new_id: Str) -> Bool {
@@ -85,18 +92,27 @@ fn Model.order(edit self, line: Str) -> Bool {
       @recovering.swap_remove(name)
       @roots.retain(root => root.holder != name)
     }
-    ["CONDEMN", _] if not @recovering.is_empty() => return false
+    ["CONDEMN" | "SWEEP", _] if not @recovering.is_empty() => return false
     ["CONDEMN", asset] if @assets.has(asset) and @depth(asset) is none => {
-      users = @assets.filter(user => @distance([user], asset) is not none)
-      @assets.remove_all(users)
-      @condemned.add_all(users)
-      @edges.retain(edge => not users.has(edge.source))
+      @condemn(@assets.filter(user => @distance([user], asset) is not none))
     }
+    ["SWEEP", folder] => @condemn(Set.of(@swept(folder)))
     ["FORGET", asset] => return @condemned.swap_remove(asset)
     else => return false
   }
 
   true
+}
+
+fn Model.swept(self, folder: Str) -> List<Text> {
+  outside = @assets.keys().filter(asset => not is_inside(asset, folder))
+  @unused().filter(asset => is_inside(asset, folder) and @distance(outside, asset) is none)
+}
+
+fn Model.condemn(edit self, group: Set<Text>) {
+  @assets.remove_all(group)
+  @condemned.add_all(group)
+  @edges.retain(edge => not group.has(edge.source))
 }
 
 fn Model.restore(edit self) {
@@ -131,12 +147,19 @@ fn Model.expect_chain(self, asset: Str, lines: [Text]) {
   expect end == asset
 }
 
+fn Model.expect_same_folder(self, edit studio: Studio, folder: Str) {
+  condemned = @condemned.keys().sorted()
+  expect studio.list("UNUSED {folder}") == @unused().filter(asset => is_inside(asset, folder))
+  expect studio.list("CONDEMNED {folder}") == condemned.filter(asset => is_inside(asset, folder))
+}
+
 fn Model.expect_same_answers(self, edit studio: Studio) {
   if @recovering.is_empty() {
-    expect studio.list("UNUSED") == @assets.keys().filter(asset => @depth(asset) is none).sorted()
+    expect studio.list("UNUSED") == @unused()
     expect studio.list("CONDEMNED") == @condemned.keys().sorted()
+    for folder in folder_names { @expect_same_folder(edit studio, folder) }
   } else {
-    for query in ["UNUSED", "CONDEMNED"] {
+    for query in ["UNUSED", "CONDEMNED", "UNUSED a/", "CONDEMNED a/"] {
       expect studio.send("operator", query) == "ERR recovering"
     }
   }
@@ -173,7 +196,7 @@ fn Model.new_request(self, edit rng: random.Rng) -> (Text, Text) {
   file = pick(edit rng, files)
   root = rng.choice(@roots) else return (anyone, "{pick(edit rng, ["REGISTER", "HOLD"])} {file}")
   caller = if rng.below(5) == 0 { anyone } else { root.holder }
-  match rng.below(100) {
+  match rng.below(104) {
     0..=9 => (anyone, "REGISTER {file}")
     10..=17 => (anyone, "HOLD {file}")
     18..=44 => (caller, "RELEASE {root.id}")
@@ -185,6 +208,7 @@ fn Model.new_request(self, edit rng: random.Rng) -> (Text, Text) {
     73..=76 => ("operator", "CONDEMN {file}")
     77..=84 => ("operator", "FORGET {file}")
     85 => ("operator", "RETIRE {anyone}")
+    86..=89 => ("operator", "SWEEP {pick(edit rng, folder_names)}")
     else => (caller, "LINK {root.asset} {file}")
   }
 }
@@ -192,6 +216,10 @@ fn Model.new_request(self, edit rng: random.Rng) -> (Text, Text) {
 // Sends the request to both, and expects them to agree on whether it's accepted.
 fn Model.send(edit self, edit studio: Studio, caller: Str, line: Str) {
   reply = studio.send(caller, line)
+  if line.strip_prefix("SWEEP ") is some(folder) and @recovering.is_empty() {
+    expect lines_in(reply) == @swept(folder)
+  }
+
   is_accepted = if caller == "operator" {
     @order(line)
   } else {
@@ -264,8 +292,8 @@ fn Model.catch_up(self, edit studio: Studio, name: Str) {
 
 fn Model.expect_nothing_in_use_is_offered(self, edit studio: Studio) {
   for asset in @assets.keys().filter(name => @depth(name) is not none) {
-    for query in ["UNUSED", "CONDEMNED"] {
-      expect not studio.send("operator", query).lines().has(asset)
+    for request in ["UNUSED", "CONDEMNED", "SWEEP /"] {
+      expect not studio.send("operator", request).lines().has(asset)
     }
 
     expect not studio.send("operator", "WHY {asset}").contains("unused")

@@ -2,7 +2,8 @@
 // condemns an asset, then removes its file, and only then has the server forget the name.
 import ./assets
 import ./chains
-import ./names { AssetName }
+import ./folders
+import ./names { AssetName, Folder }
 import ./reach { is_abandoned, is_chain }
 import ./rejection { Rejection }
 import ./state { LinkKey, State }
@@ -38,6 +39,28 @@ pub fn condemn(edit state: State, asset: AssetName) -> List<AssetName> {
   members = group.keys()
   move_to_condemned(edit state, members)
   members
+}
+
+// Condemns all of a folder's assets that nothing else needs, and returns their names in order.
+pub fn sweep(edit state: State, folder: Folder) -> List<AssetName> {
+  workstations.check_recovered(state)
+  members = unneeded(state, folder)
+  move_to_condemned(edit state, members)
+  members
+}
+
+// Other changes wait for a sweep. So this searches from the folder's own assets, and not from every
+// reference in the studio.
+fn unneeded(state: State, folder: Folder) -> List<AssetName> {
+  inside = folders.names_in(state.assets, folder)
+  needed = reach.reached_from(state, inside.filter(asset => is_way_in(state, folder, asset)))
+  inside.filter(asset => not needed.has(asset))
+}
+
+// A link from outside counts even if its source is unused, since that could still be picked up.
+fn is_way_in(state: State, folder: Folder, asset: AssetName) -> Bool {
+  chains.first_reference(state, asset) is not none
+    or chains.sources_of(state, asset).any(source => not folders.contains(folder, source))
 }
 
 fn move_to_condemned(edit state: State, members: [AssetName]) {

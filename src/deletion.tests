@@ -62,3 +62,40 @@ test "during a recovery, every CONDEMN that's well formed gets the same refusal"
   expect studio.send("bo", "WHY scene") == "ERR condemned"
   expect studio.send("bo", "WHY unknown") == "ERR missing"
 }
+
+// ## Sweeping a folder
+
+// Returns a studio with just these links and their assets, none of which is in use.
+fn studio_with_links(links: [Str]) -> Studio {
+  var studio = Studio()
+  for name in Set.of(links.flat_map(ends => ends.words().map(word => "{word}"))) {
+    studio.create("ann", "REGISTER {name}")
+  }
+
+  for ends in links { studio.create("ann", "LINK {ends}") }
+  expect studio.send("operator", "RETIRE ann").starts_with("OK ")
+  studio
+}
+
+test "a sweep takes a folder's cycles, but not what they use outside it" {
+  var studio =
+    studio_with_links(["ep1/b ep1/sh1/a", "ep1/sh1/a ep1/b", "ep1/b ep10/a", "ep1/a ep1"])
+  expect studio.list("SWEEP ep1/") == ["ep1/a", "ep1/b", "ep1/sh1/a"]
+  expect studio.list("SWEEP ep1/") == []
+  expect studio.list("UNUSED") == ["ep1", "ep10/a"]
+  expect studio.send("bo", "HOLD ep1/b") == "ERR condemned"
+}
+
+test "a sweep leaves an unused asset outside the folder whole, however far its links go" {
+  var studio = studio_with_links(["ep1/take promo", "promo ep1/a", "ep1/a ep1/b", "ep1/b ep1/c"])
+  expect studio.list("SWEEP ep1/") == ["ep1/take"]
+  expect studio.list("SWEEP /") == ["ep1/a", "ep1/b", "ep1/c", "promo"]
+}
+
+test "a sweep spares all that an unfinished handoff reaches" {
+  var studio = studio_with_links(["ep1/take ep1/a", "ep1/a ep1/b"])
+  own = studio.create("bo", "HOLD ep1/a")
+  studio.create("bo", "PASS ep1/a cy")
+  expect studio.send("bo", "RELEASE {own}") == "OK"
+  expect studio.list("SWEEP {each("/", "ep1/")}") == ["ep1/take"]
+}

@@ -89,6 +89,7 @@ test "each role is kept to its own commands" {
     expect send("operator", "REGISTER frame") == "ERR forbidden"
     expect send("operator", "READY") == "ERR forbidden"
     expect send("ann", "RETIRE bo") == "ERR forbidden"
+    expect send("ann", "SWEEP /") == "ERR forbidden"
   })
 }
 
@@ -169,12 +170,14 @@ fn register_unused(asset: Str) {
 
 test "when an asset is picked up just as it's condemned, exactly one of the two succeeds" {
   pick_up = each("HOLD frame", "LINK scene frame")
+  order = each("CONDEMN frame", "SWEEP /")
   with_server(() => {
     register_unused("frame")
     _ = id_in(send("bo", "REGISTER scene"))
-    replies = race([("bo", pick_up), ("operator", "CONDEMN frame")])
+    replies = race([("bo", pick_up), ("operator", order)])
     expect replies == ["ERR condemned", "OK 1\nframe"]
-      or (replies[0].starts_with("OK ") and replies[1] == "ERR in_use")
+      or (replies[0].starts_with("OK ")
+        and replies[1] == if order == "SWEEP /" { "OK 0" } else { "ERR in_use" })
   })
 }
 
@@ -324,12 +327,13 @@ test "whatever fails during a handoff, the asset is kept and each answered step 
 }
 
 test "whatever fails, a group is condemned whole or not at all" {
+  order = each("CONDEMN frame", "SWEEP /")
   with_server(() => {
     register_unused("frame")
     scene = id_in(send("ann", "REGISTER scene"))
     _ = id_in(send("ann", "LINK scene frame"))
     expect send("ann", "RELEASE {scene}") == "OK"
-    reply = simulate(() => send("operator", "CONDEMN frame"))
+    reply = simulate(() => send("operator", order))
     wait(10s)  // If its connection was reset, the order may still be on its way to the disk.
 
     expect send("reader", "AUTH {token_of("operator")}") == "OK"

@@ -44,8 +44,9 @@ pub fn run(edit state: State, order: Order) -> Text {
     }
   }
 
-  // No other order changes the catalog, and a condemned asset stays as it is until it's forgotten.
-  claim if order is not :condemn(_) and succeeds {
+  // Only CONDEMN and SWEEP change the catalog, and a condemned asset stays as it is until it's
+  // forgotten.
+  claim if order is not :condemn(_) | :sweep(_) and succeeds {
     identical(state.assets, (old state).assets) and every asset: AssetName {
       state.condemned.row(asset)
         == if order == :forget(asset) { none } else { (old state).condemned.row(asset) }
@@ -63,6 +64,7 @@ pub fn run(edit state: State, order: Order) -> Text {
   match order {
     :retire(name) => "OK {workstations.retire(edit state, name)}"
     :condemn(asset) => protocol.name_listing(deletion.condemn(edit state, asset))
+    :sweep(folder) => protocol.name_listing(deletion.sweep(edit state, folder))
     :forget(asset) => {
       deletion.forget(edit state, asset)
       "OK"
@@ -76,6 +78,7 @@ spec fn is_valid(state: State, order: Order) -> Bool {
     :condemn(asset) => assets.is_present(state, asset)
       and not workstations.is_any_recovering(state)
       and every chain: List<AssetName> { not (is_chain(state, chain) and chain.last() == asset) }
+    :sweep(_) => not workstations.is_any_recovering(state)
     :forget(asset) => state.condemned.has(asset)
   }
 }

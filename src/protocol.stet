@@ -22,6 +22,7 @@ pub type Command =
 pub type Order =
   | retire(workstation: WorkstationName)
   | condemn(asset: AssetName)
+  | sweep(folder: Folder)
   | forget(asset: AssetName)
 
 // A question that anyone who has signed in may ask.
@@ -49,6 +50,7 @@ pub fn parse(line: [u8]) -> Request {
     ["READY"] => :command(:ready)
     ["RETIRE", name] => :order(:retire(parse_workstation(name)))
     ["CONDEMN", asset] => :order(:condemn(parse_asset(asset)))
+    ["SWEEP", folder] => :order(:sweep(parse_folder(folder)))
     ["FORGET", asset] => :order(:forget(parse_asset(asset)))
     ["WORKSTATIONS"] => :query(:workstations)
     ["REFERENCES", name] => :query(:references(parse_workstation(name)))

@@ -8,11 +8,20 @@ pub spec fn is_referenced(state: State, asset: AssetName) -> Bool {
   any key: ReferenceKey { state.references.row(key)?.asset == asset }
 }
 
-// The first asset is referenced, and each links to the next.
+// Each asset links to the next.
+spec fn is_path(state: State, path: [AssetName]) -> Bool {
+  path.size > 0 and every i in 1..path.size { state.links.row((path[i - 1], path[i])) is not none }
+}
+
+// An asset also leads to itself, by no links.
+pub spec fn leads_to(state: State, source: AssetName, target: AssetName) -> Bool {
+  any path: List<AssetName> {
+    is_path(state, path) and path[0] == source and path.last() == target
+  }
+}
+
 pub spec fn is_chain(state: State, chain: [AssetName]) -> Bool {
-  chain.size > 0
-    and is_referenced(state, chain[0])
-    and every i in 1..chain.size { state.links.row((chain[i - 1], chain[i])) is not none }
+  is_path(state, chain) and is_referenced(state, chain[0])
 }
 
 pub spec fn is_in_use(state: State, asset: AssetName) -> Bool {
@@ -51,59 +60,23 @@ pub fn unused(state: State, folder: Folder) -> List<AssetName> {
 
   claim every asset in result { state.assets.has(asset) and folders.contains(folder, asset) }
 
-  live = live_assets(state)
-  prove every chain: List<AssetName> {
-    if is_chain(state, chain) {
-      every asset in chain { live.has(asset) }
-    }
-  } by {
-    chain_stays_inside(state, live, chain, chain.size)
-  }
-
+  live = reached_from(state, referenced(state))
   folders.names_in(state.assets, folder).filter(asset => not live.has(asset))
 }
 
-// The set has each asset that's referred to, and whatever its own assets link to.
-spec fn is_closed(state: State, live: Set<AssetName>) -> Bool {
-  (every key: ReferenceKey {
-    if state.references.row(key) is some(reference) { live.has(reference.asset) }
-  })
-    and every key: LinkKey {
-      if state.links.row(key) is not none and live.has(key.0) { live.has(key.1) }
-    }
-}
-
-spec fn avoids_abandoned(state: State, live: Set<AssetName>) -> Bool {
-  every group: Set<AssetName> {
-    if is_abandoned(state, group) {
-      every asset: AssetName { not (live.has(asset) and group.has(asset)) }
-    }
-  }
-}
-
 // A Set keeps its keys in the order that they were added, so it's also the search's queue.
-fn live_assets(state: State) -> Set<AssetName> {
-  claim is_closed(state, result)
-  claim avoids_abandoned(state, result)
+pub fn reached_from(state: State, roots: [AssetName]) -> Set<AssetName> {
+  claim every asset: AssetName {
+    result.has(asset) == any root in roots { leads_to(state, root, asset) }
+  }
 
-  roots = referenced(state)
-  var live = Set.of(roots), visited = 0
-  while visited < live.size {
-    invariant every root in roots { live.has(root) }
-    invariant every i in 0..visited {
-      every target: AssetName {
-        if state.links.row((live.key_at(i), target)) is not none { live.has(target) }
-      }
-    }
-
-    // No link leads into an abandoned group, so the search never enters one.
-    invariant avoids_abandoned(state, live)
-
-    live.extend(targets_of(state, live.key_at(visited)))
+  var reached = Set.of(roots), visited = 0
+  while visited < reached.size {
+    reached.extend(targets_of(state, reached.key_at(visited)))
     visited += 1
   }
 
-  live
+  reached
 }
 
 fn referenced(state: State) -> List<AssetName> {
@@ -122,13 +95,4 @@ fn targets_of(state: State, source: AssetName) -> List<AssetName> {
   }
 
   state.links.all().under(source).keys().map(key => key.1)
-}
-
-// ## Lemmas
-
-proof fn chain_stays_inside(state: State, live: Set<AssetName>, chain: [AssetName], count: Int) {
-  require is_closed(state, live), is_chain(state, chain), 0 <= count <= chain.size
-  claim every i in 0..count { live.has(chain[i]) }
-
-  if count > 0 { chain_stays_inside(state, live, chain, count - 1) }
 }
