@@ -22,6 +22,7 @@ fn Edge.line(self) -> Text { "link {@id} {@source} {@target}" }
 data Model {
   assets: Set<Text> = Set(),
   condemned: Set<Text> = Set(),
+  sizes: Map<Text, Int> = Map(),
   retired: Set<Text> = Set(),
   recovering: Set<Text> = Set(),
   roots: List<Root> = [],
@@ -70,6 +71,8 @@ fn Model.command(edit self, caller: Str, line: Str, new_id: Str) -> Bool {
       at = @edges.find(Edge { id, source, target }) else return false
       _ = @edges.remove(at)
     }
+    ["SIZE", asset, bytes] if @holds(caller, asset) =>
+      @sizes[asset] = bytes.to_int() else panic("the test sends a number")
     ["READY"] => _ = @recovering.swap_remove(caller)
     [verb, id] => {
       at = @roots.find_where(root => root.id == id and root.holder == caller) else return false
@@ -97,7 +100,10 @@ fn Model.order(edit self, line: Str) -> Bool {
       @condemn(@assets.filter(user => @distance([user], asset) is not none))
     }
     ["SWEEP", folder] => @condemn(Set.of(@swept(folder)))
-    ["FORGET", asset] => return @condemned.swap_remove(asset)
+    ["FORGET", asset] if @condemned.has(asset) => {
+      @condemned.swap_remove(asset)
+      @sizes.swap_remove(asset)
+    }
     else => return false
   }
 
@@ -147,10 +153,34 @@ fn Model.expect_chain(self, asset: Str, lines: [Text]) {
   expect end == asset
 }
 
+fn Model.bytes(self, assets: [Text]) -> Int { assets.sum(asset => @sizes.get(asset) else 0) }
+
+fn Model.all_inside(self, folder: Str) -> List<Text> {
+  (@assets.keys() + @condemned.keys()).filter(asset => is_inside(asset, folder))
+}
+
+fn Model.space_line(self, folder: Str) -> Text {
+  inside = @all_inside(folder)
+  used = @bytes(inside.filter(asset => @depth(asset) is not none))
+  condemned = @bytes(inside.filter(asset => @condemned.has(asset)))
+  unsized = inside.count(asset => not @sizes.has(asset))
+  "{folder} {used} {@bytes(inside) - used - condemned} {condemned} {unsized}"
+}
+
+table children_of(folder: Str) -> List<Text> {
+  "/"  => ["a.b/", "a/"]
+  "a/" => ["a/d/"]
+  else => []
+}
+
 fn Model.expect_same_folder(self, edit studio: Studio, folder: Str) {
   condemned = @condemned.keys().sorted()
   expect studio.list("UNUSED {folder}") == @unused().filter(asset => is_inside(asset, folder))
   expect studio.list("CONDEMNED {folder}") == condemned.filter(asset => is_inside(asset, folder))
+
+  children = children_of(folder).filter(child => not @all_inside(child).is_empty())
+  expect studio.list("SPACE {folder}")
+    == [@space_line(folder)] + children.map(child => @space_line(child))
 }
 
 fn Model.expect_same_answers(self, edit studio: Studio) {
@@ -159,7 +189,7 @@ fn Model.expect_same_answers(self, edit studio: Studio) {
     expect studio.list("CONDEMNED") == @condemned.keys().sorted()
     for folder in folder_names { @expect_same_folder(edit studio, folder) }
   } else {
-    for query in ["UNUSED", "CONDEMNED", "UNUSED a/", "CONDEMNED a/"] {
+    for query in ["UNUSED", "CONDEMNED", "UNUSED a/", "CONDEMNED a/", "SPACE /"] {
       expect studio.send("operator", query) == "ERR recovering"
     }
   }
@@ -196,7 +226,7 @@ fn Model.new_request(self, edit rng: random.Rng) -> (Text, Text) {
   file = pick(edit rng, files)
   root = rng.choice(@roots) else return (anyone, "{pick(edit rng, ["REGISTER", "HOLD"])} {file}")
   caller = if rng.below(5) == 0 { anyone } else { root.holder }
-  match rng.below(104) {
+  match rng.below(114) {
     0..=9 => (anyone, "REGISTER {file}")
     10..=17 => (anyone, "HOLD {file}")
     18..=44 => (caller, "RELEASE {root.id}")
@@ -209,6 +239,7 @@ fn Model.new_request(self, edit rng: random.Rng) -> (Text, Text) {
     77..=84 => ("operator", "FORGET {file}")
     85 => ("operator", "RETIRE {anyone}")
     86..=89 => ("operator", "SWEEP {pick(edit rng, folder_names)}")
+    90..=99 => (caller, "SIZE {root.asset} {rng.below(20)}")
     else => (caller, "LINK {root.asset} {file}")
   }
 }

@@ -9,6 +9,15 @@ pub fn contains(folder: Folder, name: AssetName) -> Bool {
   folder == everything or name.starts_with(folder)
 }
 
+// Returns the folder directly inside this one that contains the name, if there is one.
+pub fn child_with(folder: Folder, name: AssetName) -> Folder? {
+  require contains(folder, name)
+
+  start = if folder == everything { 0 } else { folder.size }
+  slash = start + try name[start..].find('/')
+  name[..slash + 1]
+}
+
 // Returns the names in order. It doesn't visit the rest of the table.
 pub fn names_in(table: store.Table<AssetName, Asset>, folder: Folder) -> List<AssetName> {
   claim every name: AssetName {

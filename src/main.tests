@@ -210,6 +210,7 @@ test "requests that race with a retirement leave the retired workstation nothing
 fn survey() -> List<Text> {
   queries = [
     "WORKSTATIONS", "REFERENCES ann", "REFERENCES bo", "LINKS scene", "UNUSED", "CONDEMNED",
+    "SPACE /",
   ]
   queries.map(query => send("operator", query))
 }
@@ -234,6 +235,7 @@ test "every kind of change survives a power cut" {
     send_and_cut_power("ann", "REGISTER scene")
     scan = id_in(send_and_cut_power("ann", "REGISTER scan"))
     link = id_in(send_and_cut_power("ann", "LINK scene scan"))
+    send_and_cut_power("ann", "SIZE scan 5")
     for verb in ["DECLINE", "CONFIRM"] {
       handoff = id_in(send_and_cut_power("ann", "PASS scan bo"))
       send_and_cut_power("bo", "{verb} {handoff}")
@@ -242,7 +244,7 @@ test "every kind of change survives a power cut" {
     send_and_cut_power("bo", "HOLD scene")
     send_and_cut_power("ann", "RELEASE {scan}")
     send_and_cut_power("ann", "UNLINK scene scan {link}")
-    for order in ["RETIRE bo", "CONDEMN scan", "FORGET scan"] {
+    for order in ["RETIRE bo", "CONDEMN scan", "FORGET scan", "RETIRE ann", "SWEEP /"] {
       send_and_cut_power("operator", order)
     }
   })

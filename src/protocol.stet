@@ -32,6 +32,7 @@ pub type Query =
   | links(source: AssetName)
   | unused(folder: Folder)
   | condemned(folder: Folder)
+  | space(folder: Folder)
   | why(asset: AssetName)
 
 pub fn parse(line: [u8]) -> Request {
@@ -59,6 +60,7 @@ pub fn parse(line: [u8]) -> Request {
     ["UNUSED", folder] => :query(:unused(parse_folder(folder)))
     ["CONDEMNED"] => :query(:condemned(folders.everything))
     ["CONDEMNED", folder] => :query(:condemned(parse_folder(folder)))
+    ["SPACE", folder] => :query(:space(parse_folder(folder)))
     ["WHY", asset] => :query(:why(parse_asset(asset)))
     else => fail Rejection.syntax
   }

@@ -19,7 +19,7 @@ test "a folder is an asset's name and a slash, or a slash alone" {
   folder = each("/", "ep1/", "ep1/sh1/", "x".repeat(255) + "/")
   expect parse_folder(folder) == folder
   word = each("ep1", "ep1//", "//", "/ep1/", "./", "ep1/../", "a\\b/", "x".repeat(256) + "/")
-  expect parse("{each("UNUSED", "CONDEMNED")} {word}") fails :invalid
+  expect parse("{each("UNUSED", "CONDEMNED", "SPACE", "SWEEP")} {word}") fails :invalid
 }
 
 test "a size is 1 to 15 decimal digits" {

@@ -5,6 +5,7 @@ import ./folders
 import ./names { AssetName, WorkstationName }
 import ./protocol { is_listing, lists, Query }
 import ./reach { is_abandoned, is_chain }
+import ./space { Usage }
 import ./state { Link, LinkKey, Reference, ReferenceKey, State }
 import ./workstations { is_any_recovering, Workstation }
 
@@ -73,6 +74,10 @@ pub fn run(state: State, query: Query) -> Text {
       workstations.check_recovered(state)
       protocol.name_listing(folders.names_in(state.condemned, folder))
     }
+    :space(folder) => {
+      workstations.check_recovered(state)
+      protocol.listing(space.survey(state, folder).map(describe_usage))
+    }
     :why(asset) => protocol.listing(list_reasons(state, asset))
   }
 }
@@ -101,6 +106,10 @@ fn list_references(state: State, name: WorkstationName) -> List<Text> {
 fn list_links(state: State, source: AssetName) -> List<Text> {
   assets.check_present(state, source)
   state.links.all().under(source).map(row => describe_link(row.key(), row.value()))
+}
+
+fn describe_usage(usage: Usage) -> Text {
+  "{usage.folder} {usage.used} {usage.unused} {usage.condemned} {usage.unsized}"
 }
 
 fn list_reasons(state: State, asset: AssetName) -> List<Text> {

@@ -60,8 +60,14 @@ pub fn unused(state: State, folder: Folder) -> List<AssetName> {
 
   claim every asset in result { state.assets.has(asset) and folders.contains(folder, asset) }
 
-  live = reached_from(state, referenced(state))
+  live = live_assets(state)
   folders.names_in(state.assets, folder).filter(asset => not live.has(asset))
+}
+
+pub fn live_assets(state: State) -> Set<AssetName> {
+  claim every asset: AssetName { result.has(asset) == is_in_use(state, asset) }
+
+  reached_from(state, referenced(state))
 }
 
 // A Set keeps its keys in the order that they were added, so it's also the search's queue.
