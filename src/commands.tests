@@ -183,13 +183,31 @@ fn Model.expect_same_folder(self, edit studio: Studio, folder: Str) {
     == [@space_line(folder)] + children.map(child => @space_line(child))
 }
 
+// Finds what each workstation alone keeps by retiring it from a copy of the model.
+fn Model.expect_same_keeps(self, edit studio: Studio) {
+  var summary = List<Text>()
+  for name in stations {
+    var after = copy self
+    expect after.order("RETIRE {name}")
+    kept = after.unused().filter(asset => @depth(asset) is not none)
+    lines = kept.map(asset => "{asset} {@sizes.get(asset).map(bytes => "{bytes}") else "unsized"}")
+    expect studio.list("KEEPS {name}") == lines
+    if not @retired.has(name) { summary.push("{name} {kept.size} {@bytes(kept)}") }
+  }
+
+  expect studio.list("KEEPS") == summary
+}
+
 fn Model.expect_same_answers(self, edit studio: Studio) {
   if @recovering.is_empty() {
     expect studio.list("UNUSED") == @unused()
     expect studio.list("CONDEMNED") == @condemned.keys().sorted()
     for folder in folder_names { @expect_same_folder(edit studio, folder) }
+    @expect_same_keeps(edit studio)
   } else {
-    for query in ["UNUSED", "CONDEMNED", "UNUSED a/", "CONDEMNED a/", "SPACE /"] {
+    for query in [
+      "UNUSED", "CONDEMNED", "UNUSED a/", "CONDEMNED a/", "SPACE /", "KEEPS", "KEEPS ann",
+    ] {
       expect studio.send("operator", query) == "ERR recovering"
     }
   }

@@ -33,6 +33,8 @@ pub type Query =
   | unused(folder: Folder)
   | condemned(folder: Folder)
   | space(folder: Folder)
+  | keeps(workstation: WorkstationName)
+  | keeps_summary
   | why(asset: AssetName)
 
 pub fn parse(line: [u8]) -> Request {
@@ -61,6 +63,8 @@ pub fn parse(line: [u8]) -> Request {
     ["CONDEMNED"] => :query(:condemned(folders.everything))
     ["CONDEMNED", folder] => :query(:condemned(parse_folder(folder)))
     ["SPACE", folder] => :query(:space(parse_folder(folder)))
+    ["KEEPS", name] => :query(:keeps(parse_workstation(name)))
+    ["KEEPS"] => :query(:keeps_summary)
     ["WHY", asset] => :query(:why(parse_asset(asset)))
     else => fail Rejection.syntax
   }

@@ -2,6 +2,7 @@
 import ./assets
 import ./chains
 import ./folders
+import ./keepers
 import ./names { AssetName, WorkstationName }
 import ./protocol { is_listing, lists, Query }
 import ./reach { is_abandoned, is_chain }
@@ -78,6 +79,14 @@ pub fn run(state: State, query: Query) -> Text {
       workstations.check_recovered(state)
       protocol.listing(space.survey(state, folder).map(describe_usage))
     }
+    :keeps(name) => {
+      workstations.check_recovered(state)
+      protocol.listing(list_kept(state, name))
+    }
+    :keeps_summary => {
+      workstations.check_recovered(state)
+      protocol.listing(list_keepers(state))
+    }
     :why(asset) => protocol.listing(list_reasons(state, asset))
   }
 }
@@ -110,6 +119,31 @@ fn list_links(state: State, source: AssetName) -> List<Text> {
 
 fn describe_usage(usage: Usage) -> Text {
   "{usage.folder} {usage.used} {usage.unused} {usage.condemned} {usage.unsized}"
+}
+
+fn list_kept(state: State, name: WorkstationName) -> List<Text> {
+  _ = workstations.find(state, name)
+  kept = keepers.kept_alone(state)
+  (kept.get(name) else []).map(asset => describe_size(state, asset))
+}
+
+fn describe_size(state: State, asset: AssetName) -> Text {
+  if space.size_of(state.assets, asset) is some(bytes) {
+    "{asset} {bytes}"
+  } else {
+    "{asset} unsized"
+  }
+}
+
+fn list_keepers(state: State) -> List<Text> {
+  kept = keepers.kept_alone(state)
+  unretired =
+    state.workstations.all().to_list().filter(((_, workstation)) => not workstation.is_retired)
+  unretired.map(((name, _)) => describe_keeper(state, name, kept.get(name) else []))
+}
+
+fn describe_keeper(state: State, name: WorkstationName, kept: [AssetName]) -> Text {
+  "{name} {kept.size} {space.total_bytes(state.assets, kept)}"
 }
 
 fn list_reasons(state: State, asset: AssetName) -> List<Text> {

@@ -95,7 +95,7 @@ fn referenced(state: State) -> List<AssetName> {
   state.references.all().values().map(reference => reference.asset)
 }
 
-fn targets_of(state: State, source: AssetName) -> List<AssetName> {
+pub fn targets_of(state: State, source: AssetName) -> List<AssetName> {
   claim every target: AssetName {
     result.has(target) == (state.links.row((source, target)) is not none)
   }
