@@ -5,6 +5,7 @@ The test runner sets PROGRAM and PORT. slow/largest.sh raises ASSETS until every
 """
 import os
 import random
+import shutil
 import socket
 import subprocess
 import threading
@@ -13,12 +14,14 @@ from concurrent.futures import ThreadPoolExecutor
 from contextlib import contextmanager
 
 MAX_ASSETS, MAX_REFERENCES, MAX_HANDOFFS = 1_000_000, 250_000, 10_000
+MAX_SIZE = 10**15 - 1
 ASSETS = int(os.environ.get("ASSETS", 10_000))
 PORT = int(os.environ["PORT"])
 CAMERAS = [f"camera-{i}" for i in range(50)]
 
 # The frames are chained in this order. It isn't that of their names, which the store finds easiest.
-FRAMES = [f"frames/{i:0248}" for i in random.Random(1).sample(range(ASSETS), ASSETS)]
+# Each has a folder of its own, which gives SPACE the most to do.
+FRAMES = [f"frames/{i:0246}/f" for i in random.Random(1).sample(range(ASSETS), ASSETS)]
 
 
 def token(name):
@@ -49,11 +52,15 @@ def create_all(caller, requests):
     return [reply[3:] for reply in replies]
 
 
-def create_together(callers, requests):
+def accept_all(caller, requests):
+    assert send_all(caller, requests) == ["OK"] * len(requests)
+
+
+def create_together(callers, requests, send_share=create_all):
     """Deals the requests out to the callers in turn, and has them all send at once."""
     shares = [requests[i::len(callers)] for i in range(len(callers))]
     with ThreadPoolExecutor(len(callers)) as pool:
-        list(pool.map(create_all, callers, shares))
+        list(pool.map(send_share, callers, shares))
 
 
 @contextmanager
@@ -61,6 +68,12 @@ def step(title):
     began = time.monotonic()
     yield
     print(f"{time.monotonic() - began:7.2f} s  {title}", flush=True)
+
+
+def expect_listing(request, lines):
+    with step(f"{request}, with {len(lines)} lines"):
+        reply = send("operator", request)
+    assert reply == [f"OK {len(lines)}", *lines], reply[:2]
 
 
 @contextmanager
@@ -96,6 +109,8 @@ def repeating(caller, request, reply):
 def shoot():
     with step(f"register {ASSETS} frames"):
         create_together(CAMERAS, [f"REGISTER {frame}" for frame in FRAMES])
+    with step("size them"):
+        create_together(CAMERAS, [f"SIZE {frame} {MAX_SIZE}" for frame in FRAMES], accept_all)
     with step("link each to both of its neighbors"):
         for neighbors in (FRAMES[1:] + FRAMES[-1:], FRAMES[:1] + FRAMES[:-1]):
             create_together(CAMERAS, [f"LINK {a} {b}" for a, b in zip(FRAMES, neighbors)])
@@ -131,11 +146,19 @@ def recover():
     assert send("operator", "UNUSED") == ["ERR recovering"]
 
 
+def expect_space(columns):
+    """Expects every frame's bytes in the one of SPACE's three columns that `columns` leaves open."""
+    totals = [("frames/", ASSETS * MAX_SIZE), *((frame[:-1], MAX_SIZE) for frame in sorted(FRAMES))]
+    expect_listing("SPACE frames/", [f"{folder} {columns.format(size)} 0" for folder, size in totals])
+
+
 def clean_up(last_reference):
     with step("retire all but the editor"):
         create_all("operator", [f"RETIRE {name}" for name in [*CAMERAS, "hoarder"]])
     with step("list nothing"):
         assert send("operator", "UNUSED") == ["OK 0"]
+    expect_listing("KEEPS editor", [f"{frame} {MAX_SIZE}" for frame in sorted(FRAMES)])
+    expect_listing("KEEPS", [f"editor {ASSETS} {ASSETS * MAX_SIZE}"])
     with step("show the longest chain"):
         chain = send("operator", f"WHY {FRAMES[-1]}")
     assert chain[1] == f"hold {last_reference} editor {FRAMES[0]}"
@@ -154,6 +177,18 @@ def clean_up(last_reference):
     assert send("operator", f"FORGET {FRAMES[0]}") == ["OK"]
 
 
+def sweep():
+    workstations = sorted([*CAMERAS, "editor", "hoarder"])
+    expect_space("{} 0 0")
+    expect_listing("KEEPS", [f"{name} 0 0" for name in workstations])
+    expect_listing("SWEEP frames/", [])
+    with step("retire them all"):
+        create_all("operator", [f"RETIRE {name}" for name in workstations])
+    for verb in ["UNUSED", "SWEEP", "CONDEMNED"]:
+        expect_listing(f"{verb} frames/", sorted(FRAMES))
+    expect_space("0 0 {}")
+
+
 def main():
     with open("tokens", "w") as file:
         for name in [*CAMERAS, "editor", "hoarder", "operator"]:
@@ -164,6 +199,7 @@ def main():
         reach_quotas()
         [last_reference] = create_all("editor", [f"HOLD {FRAMES[0]}"])
 
+    shutil.copytree("data", "backup")
     with running_server("--restored") as server:
         recover()
         clean_up(last_reference)
@@ -172,6 +208,11 @@ def main():
 
     with running_server():
         assert send("operator", "CONDEMNED")[1:] == sorted(FRAMES[1:])
+
+    shutil.rmtree("data")
+    os.rename("backup", "data")
+    with running_server():
+        sweep()
 
 
 main()
