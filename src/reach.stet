@@ -85,6 +85,7 @@ pub fn reached_from(state: State, roots: [AssetName]) -> Set<AssetName> {
   reached
 }
 
+// There can be many times more references than assets, so this doesn't copy them all.
 fn referenced(state: State) -> List<AssetName> {
   claim every key: ReferenceKey {
     if state.references.row(key) is some(reference) { result.has(reference.asset) }
@@ -92,7 +93,10 @@ fn referenced(state: State) -> List<AssetName> {
 
   claim every asset in result { is_referenced(state, asset) }
 
-  state.references.all().values().map(reference => reference.asset)
+  var found = Set<AssetName>()
+  for row in state.references.all() { found.put(row.value().asset) }
+
+  found.into_list()
 }
 
 pub fn targets_of(state: State, source: AssetName) -> List<AssetName> {
