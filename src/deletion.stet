@@ -4,7 +4,7 @@ import ./assets
 import ./chains
 import ./folders
 import ./names { AssetName, Folder }
-import ./reach { is_abandoned, is_chain }
+import ./reach { is_chain, is_in_use, is_referenced, leads_to }
 import ./rejection { Rejection }
 import ./state { LinkKey, State }
 import ./workstations
@@ -28,14 +28,8 @@ pub fn condemn(edit state: State, asset: AssetName) -> List<AssetName> {
   workstations.check_recovered(state)
   assets.check_present(state, asset)
   :abandoned(group) = chains.explain(state, asset) else fail Rejection.in_use
-  prove every chain: List<AssetName> {
-    if is_chain(state, chain) {
-      every member in chain { not group.has(member) }
-    }
-  } by {
-    chain_stays_outside(state, group, chain, chain.size)
-  }
-
+  proof reach.chains_are_in_use(state)
+  proof reach.abandoned_is_unused(state, group)
   members = group.keys()
   move_to_condemned(edit state, members)
   members
@@ -43,24 +37,91 @@ pub fn condemn(edit state: State, asset: AssetName) -> List<AssetName> {
 
 // Condemns all of a folder's assets that nothing else needs, and returns their names in order.
 pub fn sweep(edit state: State, folder: Folder) -> List<AssetName> {
+  claim if succeeds { has_moved(old state, state, result) }
+  claim if succeeds and (old state).is_intact() {
+    every asset: AssetName { result.has(asset) == is_sweepable(old state, folder, asset) }
+  }
+
+  claim if succeeds and (old state).is_intact() {
+    every asset in result {
+      every left: AssetName {
+        not (state.assets.has(left) and leads_to(old state, left, asset))
+      }
+    }
+  }
+
+  claim if succeeds and (old state).is_intact() { state.is_intact() }
+
   workstations.check_recovered(state)
   members = unneeded(state, folder)
+  prove every key: LinkKey {
+    if state.is_intact() and state.links.has(key) and members.has(key.1) { members.has(key.0) }
+  } by {
+    source_is_sweepable(state, folder, key.0, key.1)
+  }
+
+  prove every route: reach.Route {
+    if state.is_intact()
+        and reach.is_path(state, route.assets)
+        and not members.has(route.assets[0]) {
+      every asset in route.assets { not members.has(asset) }
+    }
+  } by {
+    reach.path_stays_outside(state, Set.of(members), route.assets, route.assets.size)
+  }
+
   move_to_condemned(edit state, members)
   members
+}
+
+pub spec fn is_sweepable(state: State, folder: Folder, asset: AssetName) -> Bool {
+  state.assets.has(asset)
+    and not is_in_use(state, asset)
+    and folders.contains(folder, asset)
+    and every source: AssetName {
+      folders.contains(folder, source) or not leads_to(state, source, asset)
+    }
 }
 
 // Other changes wait for a sweep. So this searches from the folder's own assets, and not from every
 // reference in the studio.
 fn unneeded(state: State, folder: Folder) -> List<AssetName> {
+  claim if state.is_intact() {
+    every asset: AssetName { result.has(asset) == is_sweepable(state, folder, asset) }
+  }
+
   inside = folders.names_in(state.assets, folder)
-  needed = reach.reached_from(state, inside.filter(asset => is_way_in(state, folder, asset)))
+  ways_in = inside.filter(asset => is_way_in(state, folder, asset))
+  needed = reach.reached_from(state, ways_in)
+  prove every asset: AssetName {
+    if needed.has(asset) { not is_sweepable(state, folder, asset) }
+  } by {
+    reach.links_lead_back(state, asset)
+  }
+
+  prove every route: reach.Route {
+    if state.is_intact() and is_needed_path(state, folder, route.assets) {
+      every asset in route.assets { needed.has(asset) or not folders.contains(folder, asset) }
+    }
+  } by {
+    path_is_needed(state, folder, needed, route.assets, route.assets.size)
+  }
+
   inside.filter(asset => not needed.has(asset))
 }
 
 // A link from outside counts even if its source is unused, since that could still be picked up.
 fn is_way_in(state: State, folder: Folder, asset: AssetName) -> Bool {
+  claim result == is_entered(state, folder, asset)
+
   chains.first_reference(state, asset) is not none
     or chains.sources_of(state, asset).any(source => not folders.contains(folder, source))
+}
+
+spec fn is_entered(state: State, folder: Folder, asset: AssetName) -> Bool {
+  is_referenced(state, asset) or any source: AssetName {
+    state.links.has((source, asset)) and not folders.contains(folder, source)
+  }
 }
 
 fn move_to_condemned(edit state: State, members: [AssetName]) {
@@ -134,9 +195,39 @@ pub fn forget(edit state: State, asset: AssetName) {
   state.condemned.remove(asset)
 }
 
-proof fn chain_stays_outside(state: State, group: Set<AssetName>, chain: [AssetName], count: Int) {
-  require is_abandoned(state, group), is_chain(state, chain), 0 <= count <= chain.size
-  claim every i in 0..count { not group.has(chain[i]) }
+// ## Lemmas
 
-  if count > 0 { chain_stays_outside(state, group, chain, count - 1) }
+proof fn source_is_sweepable(state: State, folder: Folder, source: AssetName, target: AssetName) {
+  require state.assets.has(source),
+    state.links.has((source, target)),
+    is_sweepable(state, folder, target)
+  claim is_sweepable(state, folder, source)
+
+  reach.leads_to_itself(state, source)
+  reach.links_lead_on(state, source)
+}
+
+spec fn is_needed_path(state: State, folder: Folder, path: [AssetName]) -> Bool {
+  reach.is_path(state, path)
+    and (is_referenced(state, path[0]) or not folders.contains(folder, path[0]))
+}
+
+// Wherever such a path enters the folder, it does so by a way in.
+proof fn path_is_needed(
+  state: State,
+  folder: Folder,
+  needed: Set<AssetName>,
+  path: [AssetName],
+  count: Int,
+) {
+  require is_needed_path(state, folder, path),
+    reach.is_closed(state, needed),
+    0 <= count <= path.size
+  require every asset: AssetName {
+    if folders.contains(folder, asset) and is_entered(state, folder, asset) { needed.has(asset) }
+  }
+
+  claim every i in 0..count { needed.has(path[i]) or not folders.contains(folder, path[i]) }
+
+  if count > 0 { path_is_needed(state, folder, needed, path, count - 1) }
 }

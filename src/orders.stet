@@ -2,6 +2,7 @@
 import ./assets
 import ./chains
 import ./deletion
+import ./folders
 import ./names { AssetName, WorkstationName }
 import ./protocol { is_listing, lists, Order }
 import ./reach { is_chain }
@@ -40,6 +41,31 @@ pub fn run(edit state: State, order: Order) -> Text {
     every chain: List<AssetName> {
       if is_chain(old state, chain) {
         every asset in chain { not lists(result, asset) }
+      }
+    }
+  }
+
+  // **SWEEP condemns all that it may,** and its reply names just those.
+  claim if order is :sweep(folder) and succeeds and (old state).is_intact() {
+    any members: List<AssetName> {
+      is_listing(result, members)
+        and deletion.has_moved(old state, state, members)
+        and every asset: AssetName {
+          members.has(asset) == deletion.is_sweepable(old state, folder, asset)
+        }
+    }
+  }
+
+  // It never has a file removed that's outside the folder, that's in use, or that an asset which
+  // could still be picked up depends on.
+  claim if order is :sweep(folder) and succeeds and (old state).is_intact() {
+    every asset: AssetName {
+      if lists(result, asset) {
+        folders.contains(folder, asset)
+          and not reach.is_in_use(old state, asset)
+          and every left: AssetName {
+            not (state.assets.has(left) and reach.leads_to(old state, left, asset))
+          }
       }
     }
   }

@@ -9,14 +9,17 @@ pub spec fn is_referenced(state: State, asset: AssetName) -> Bool {
 }
 
 // Each asset links to the next.
-spec fn is_path(state: State, path: [AssetName]) -> Bool {
+pub spec fn is_path(state: State, path: [AssetName]) -> Bool {
   path.size > 0 and every i in 1..path.size { state.links.row((path[i - 1], path[i])) is not none }
 }
 
+// A List has a largest size, but one in `spec data` doesn't, so a proof can always extend a route.
+pub spec data Route { assets: List<AssetName> }
+
 // An asset also leads to itself, by no links.
 pub spec fn leads_to(state: State, source: AssetName, target: AssetName) -> Bool {
-  any path: List<AssetName> {
-    is_path(state, path) and path[0] == source and path.last() == target
+  any route: Route {
+    is_path(state, route.assets) and route.assets[0] == source and route.assets.last() == target
   }
 }
 
@@ -25,7 +28,7 @@ pub spec fn is_chain(state: State, chain: [AssetName]) -> Bool {
 }
 
 pub spec fn is_in_use(state: State, asset: AssetName) -> Bool {
-  any chain: List<AssetName> { is_chain(state, chain) and chain.last() == asset }
+  any root: AssetName { is_referenced(state, root) and leads_to(state, root, asset) }
 }
 
 // No workstation or handoff refers to any of these assets, and only they link to each other.
@@ -58,7 +61,21 @@ pub fn unused(state: State, folder: Folder) -> List<AssetName> {
     }
   }
 
-  claim every asset in result { state.assets.has(asset) and folders.contains(folder, asset) }
+  claim every asset: AssetName {
+    result.has(asset)
+      == (state.assets.has(asset)
+        and folders.contains(folder, asset)
+        and not is_in_use(state, asset))
+  }
+
+  proof chains_are_in_use(state)
+  prove every group: Set<AssetName> {
+    if is_abandoned(state, group) {
+      every asset: AssetName { not (group.has(asset) and is_in_use(state, asset)) }
+    }
+  } by {
+    abandoned_is_unused(state, group)
+  }
 
   live = live_assets(state)
   folders.names_in(state.assets, folder).filter(asset => not live.has(asset))
@@ -76,10 +93,35 @@ pub fn reached_from(state: State, roots: [AssetName]) -> Set<AssetName> {
     result.has(asset) == any root in roots { leads_to(state, root, asset) }
   }
 
+  claim is_closed(state, result)
+
+  prove every root in roots { leads_to(state, root, root) } by { leads_to_itself(state, root) }
   var reached = Set.of(roots), visited = 0
   while visited < reached.size {
+    invariant every root in roots { reached.has(root) }
+    invariant every i in 0..visited {
+      every target: AssetName {
+        if state.links.row((reached.key_at(i), target)) is not none { reached.has(target) }
+      }
+    }
+
+    invariant every asset: AssetName {
+      if reached.has(asset) {
+        any root in roots { leads_to(state, root, asset) }
+      }
+    }
+
+    proof links_lead_on(state, reached.key_at(visited))
     reached.extend(targets_of(state, reached.key_at(visited)))
     visited += 1
+  }
+
+  prove every route: Route {
+    if is_path(state, route.assets) and reached.has(route.assets[0]) {
+      reached.has(route.assets[route.assets.size - 1])
+    }
+  } by {
+    path_stays_inside(state, reached, route.assets, route.assets.size)
   }
 
   reached
@@ -94,7 +136,15 @@ fn referenced(state: State) -> List<AssetName> {
   claim every asset in result { is_referenced(state, asset) }
 
   var found = Set<AssetName>()
-  for row in state.references.all() { found.put(row.value().asset) }
+  for row in state.references.all() {
+    invariant every key: ReferenceKey {
+      if state.references.row(key) is some(reference) {
+        _rest.rows_left().has(key) or found.has(reference.asset)
+      }
+    }
+
+    found.put(row.value().asset)
+  }
 
   found.into_list()
 }
@@ -105,4 +155,103 @@ pub fn targets_of(state: State, source: AssetName) -> List<AssetName> {
   }
 
   state.links.all().under(source).keys().map(key => key.1)
+}
+
+// ## Lemmas
+
+pub proof fn leads_to_itself(state: State, asset: AssetName) {
+  claim leads_to(state, asset, asset)
+
+  path_leads(state, [asset])
+}
+
+// Whatever leads to the source leads to its targets too.
+pub proof fn links_lead_on(state: State, source: AssetName) {
+  claim every target: AssetName {
+    if state.links.has((source, target)) {
+      every root: AssetName {
+        if leads_to(state, root, source) { leads_to(state, root, target) }
+      }
+    }
+  } by {
+    prove every route: Route {
+      if is_path(state, route.assets) and route.assets.last() == source {
+        leads_to(state, route.assets[0], target)
+      }
+    } by {
+      path_leads(state, route.assets + [target])
+    }
+  }
+}
+
+// A link's source leads wherever its target does.
+pub proof fn links_lead_back(state: State, end: AssetName) {
+  claim every key: LinkKey {
+    if state.links.has(key) and leads_to(state, key.1, end) { leads_to(state, key.0, end) }
+  } by {
+    prove every route: Route {
+      if is_path(state, route.assets) and route.assets[0] == key.1 and route.assets.last() == end {
+        leads_to(state, key.0, end)
+      }
+    } by {
+      path_leads(state, [key.0] + route.assets)
+    }
+  }
+}
+
+proof fn path_leads(state: State, path: [AssetName]) {
+  require is_path(state, path)
+  claim leads_to(state, path[0], path[path.size - 1])
+}
+
+pub proof fn chains_are_in_use(state: State) {
+  claim every chain: List<AssetName> {
+    if is_chain(state, chain) {
+      every asset in chain { is_in_use(state, asset) }
+    }
+  } by {
+    prove every i in 0..chain.size { is_in_use(state, chain[i]) } by {
+      path_leads(state, chain[..i + 1])
+    }
+  }
+}
+
+pub proof fn abandoned_is_unused(state: State, group: Set<AssetName>) {
+  require is_abandoned(state, group)
+  claim every asset: AssetName { not (group.has(asset) and is_in_use(state, asset)) }
+
+  prove every route: Route {
+    if is_chain(state, route.assets) {
+      every asset in route.assets { not group.has(asset) }
+    }
+  } by {
+    path_stays_outside(state, group, route.assets, route.assets.size)
+  }
+}
+
+pub proof fn path_stays_outside(
+  state: State,
+  group: Set<AssetName>,
+  path: [AssetName],
+  count: Int,
+) {
+  require is_abandoned(state, group), is_path(state, path), not group.has(path[0])
+  require 0 <= count <= path.size
+  claim every i in 0..count { not group.has(path[i]) }
+
+  if count > 0 { path_stays_outside(state, group, path, count - 1) }
+}
+
+// The set has whatever its own assets link to.
+pub spec fn is_closed(state: State, group: Set<AssetName>) -> Bool {
+  every key: LinkKey {
+    if state.links.has(key) and group.has(key.0) { group.has(key.1) }
+  }
+}
+
+proof fn path_stays_inside(state: State, group: Set<AssetName>, path: [AssetName], count: Int) {
+  require is_closed(state, group), is_path(state, path), group.has(path[0]), 0 <= count <= path.size
+  claim every i in 0..count { group.has(path[i]) }
+
+  if count > 0 { path_stays_inside(state, group, path, count - 1) }
 }
