@@ -1,6 +1,6 @@
 // A folder isn't stored. It stands for the names that begin with it, at any depth.
 import server/store
-import ./names { AssetName, Folder }
+import ./names { AssetName, Folder, is_ascending }
 import ./state { Asset }
 
 pub const everything: Folder = "/"
@@ -18,11 +18,13 @@ pub fn child_with(folder: Folder, name: AssetName) -> Folder? {
   name[..slash + 1]
 }
 
-// Returns the names in order. It doesn't visit the rest of the table.
+// This doesn't visit the rest of the table.
 pub fn names_in(table: store.Table<AssetName, Asset>, folder: Folder) -> List<AssetName> {
   claim every name: AssetName {
     result.has(name) == (table.has(name) and contains(folder, name))
   }
+
+  claim is_ascending(result)
 
   table.keys_in(if folder == everything { :all } else { :prefix(folder) })
 }

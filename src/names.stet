@@ -30,3 +30,10 @@ pub type Id = Text where 1 <= it.size <= 64
 
 // A number of bytes, of up to 15 digits. A million of them overflow an Int, so a total is an i128.
 pub type FileSize = Int where 0 <= it <= 999_999_999_999_999
+
+// The names are sorted byte by byte, and none comes twice.
+pub spec fn is_ascending(names: [Text]) -> Bool {
+  every later in 0..names.size {
+    every earlier in 0..later { names[earlier] < names[later] }
+  }
+}

@@ -3,6 +3,7 @@ import ./assets
 import ./chains
 import ./deletion
 import ./folders
+import ./keepers
 import ./names { AssetName, WorkstationName }
 import ./protocol { is_listing, lists, Order }
 import ./reach { is_chain }
@@ -24,6 +25,14 @@ pub fn run(edit state: State, order: Order) -> Text {
     state.workstations.row(name)?.is_retired == true
       and state.workstations.row(name)?.is_recovering == false
       and every key: ReferenceKey { key.0 != name or not state.references.has(key) }
+  }
+
+  // **A retirement leaves unused just what KEEPS said that it would.**
+  claim if order is :retire(name) and succeeds {
+    every asset: AssetName {
+      keepers.keeps_alone(old state, name, asset)
+        == (reach.is_in_use(old state, asset) and not reach.is_in_use(state, asset))
+    }
   }
 
   // **CONDEMN's reply names just what it condemned,** which is the asset and others that lead to
@@ -88,7 +97,11 @@ pub fn run(edit state: State, order: Order) -> Text {
   claim succeeds == is_valid(old state, order)
 
   match order {
-    :retire(name) => "OK {workstations.retire(edit state, name)}"
+    :retire(name) => {
+      ended = workstations.retire(edit state, name)
+      proof keepers.retirement_frees_what_was_kept(old state, state, name)
+      "OK {ended}"
+    }
     :condemn(asset) => protocol.name_listing(deletion.condemn(edit state, asset))
     :sweep(folder) => protocol.name_listing(deletion.sweep(edit state, folder))
     :forget(asset) => {

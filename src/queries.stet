@@ -55,6 +55,17 @@ pub fn run(state: State, query: Query) -> Text {
     }
   }
 
+  // **KEEPS names just what the workstation alone keeps.**
+  claim if query is :keeps(name) and not is_any_recovering(state) {
+    succeeds == state.workstations.has(name)
+  }
+
+  claim if query is :keeps(name) and succeeds {
+    any lines: List<Text> {
+      result == protocol.listing(lines) and shows_kept(state, lines, name)
+    }
+  }
+
   // **WHY shows a chain that's really there,** or else a group that's really abandoned.
   claim if query is :why(asset) { succeeds == has_answer(state, asset) }
   claim if query is :why(asset) and succeeds {
@@ -122,6 +133,9 @@ fn describe_usage(usage: Usage) -> Text {
 }
 
 fn list_kept(state: State, name: WorkstationName) -> List<Text> {
+  claim succeeds == state.workstations.has(name)
+  claim if succeeds { shows_kept(state, result, name) }
+
   _ = workstations.find(state, name)
   kept = keepers.kept_alone(state)
   (kept.get(name) else []).map(asset => describe_size(state, asset))
@@ -240,4 +254,21 @@ spec fn shows_link(state: State, line: Str, source: AssetName, target: AssetName
 
 spec fn shows_group(lines: [Text], group: Set<AssetName>) -> Bool {
   lines.size == group.size and every i, line in lines { line == "unused {group.key_at(i)}" }
+}
+
+// ## What the lines of KEEPS mean
+
+spec fn shows_kept(state: State, lines: [Text], name: WorkstationName) -> Bool {
+  any kept: List<AssetName> {
+    keepers.is_kept_list(state, name, kept)
+      and lines.size == kept.size
+      and every i, line in lines { shows_size(state, line, kept[i]) }
+  }
+}
+
+spec fn shows_size(state: State, line: Str, asset: AssetName) -> Bool {
+  match state.assets.row(asset)?.bytes {
+    some(bytes) => line == "{asset} {bytes}"
+    none => line == "{asset} unsized"
+  }
 }
