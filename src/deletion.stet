@@ -99,6 +99,16 @@ fn unneeded(state: State, folder: Folder) -> List<AssetName> {
     reach.links_lead_back(state, asset)
   }
 
+  // Each way in is needed itself.
+  prove every asset: AssetName {
+    if state.is_intact() and folders.contains(folder, asset) and is_entered(state, folder, asset) {
+      needed.has(asset)
+    }
+  } by {
+    prove ways_in.has(asset)
+    reach.leads_to_itself(state, asset)
+  }
+
   prove every route: reach.Route {
     if state.is_intact() and is_needed_path(state, folder, route.assets) {
       every asset in route.assets { needed.has(asset) or not folders.contains(folder, asset) }

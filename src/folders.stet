@@ -20,11 +20,18 @@ pub fn child_with(folder: Folder, name: AssetName) -> Folder? {
 
 // This doesn't visit the rest of the table.
 pub fn names_in(table: store.Table<AssetName, Asset>, folder: Folder) -> List<AssetName> {
-  claim every name: AssetName {
-    result.has(name) == (table.has(name) and contains(folder, name))
-  }
-
-  claim is_ascending(result)
+  claim are_names_in(table, folder, result)
 
   table.keys_in(if folder == everything { :all } else { :prefix(folder) })
+}
+
+// These are the table's names that the folder contains, each once and in order.
+pub spec fn are_names_in(
+  table: store.Table<AssetName, Asset>,
+  folder: Folder,
+  listed: [AssetName],
+) -> Bool {
+  is_ascending(listed) and every name: AssetName {
+    listed.has(name) == (table.has(name) and contains(folder, name))
+  }
 }

@@ -3,7 +3,7 @@ import ./assets
 import ./chains
 import ./folders
 import ./keepers
-import ./names { AssetName, WorkstationName }
+import ./names { AssetName, Folder, WorkstationName }
 import ./protocol { is_listing, lists, Query }
 import ./reach { is_abandoned, is_chain }
 import ./space { Usage }
@@ -66,6 +66,19 @@ pub fn run(state: State, query: Query) -> Text {
     }
   }
 
+  // **Each total is exact,** in KEEPS's summary and in SPACE.
+  claim if query is :keeps_summary and not is_any_recovering(state) {
+    succeeds and any lines: List<Text> {
+      result == protocol.listing(lines) and every line in lines { shows_keeper(state, line) }
+    }
+  }
+
+  claim if query is :space(_) and not is_any_recovering(state) {
+    succeeds and any lines: List<Text> {
+      result == protocol.listing(lines) and every line in lines { shows_usage(state, line) }
+    }
+  }
+
   // **WHY shows a chain that's really there,** or else a group that's really abandoned.
   claim if query is :why(asset) { succeeds == has_answer(state, asset) }
   claim if query is :why(asset) and succeeds {
@@ -88,7 +101,7 @@ pub fn run(state: State, query: Query) -> Text {
     }
     :space(folder) => {
       workstations.check_recovered(state)
-      protocol.listing(space.survey(state, folder).map(describe_usage))
+      protocol.listing(list_space(state, folder))
     }
     :keeps(name) => {
       workstations.check_recovered(state)
@@ -128,6 +141,12 @@ fn list_links(state: State, source: AssetName) -> List<Text> {
   state.links.all().under(source).map(row => describe_link(row.key(), row.value()))
 }
 
+fn list_space(state: State, folder: Folder) -> List<Text> {
+  claim every line in result { shows_usage(state, line) }
+
+  space.survey(state, folder).map(describe_usage)
+}
+
 fn describe_usage(usage: Usage) -> Text {
   "{usage.folder} {usage.used} {usage.unused} {usage.condemned} {usage.unsized}"
 }
@@ -150,6 +169,8 @@ fn describe_size(state: State, asset: AssetName) -> Text {
 }
 
 fn list_keepers(state: State) -> List<Text> {
+  claim every line in result { shows_keeper(state, line) }
+
   kept = keepers.kept_alone(state)
   unretired =
     state.workstations.all().to_list().filter(((_, workstation)) => not workstation.is_retired)
@@ -256,7 +277,7 @@ spec fn shows_group(lines: [Text], group: Set<AssetName>) -> Bool {
   lines.size == group.size and every i, line in lines { line == "unused {group.key_at(i)}" }
 }
 
-// ## What the lines of KEEPS mean
+// ## What the lines of KEEPS and SPACE mean
 
 spec fn shows_kept(state: State, lines: [Text], name: WorkstationName) -> Bool {
   any kept: List<AssetName> {
@@ -270,5 +291,21 @@ spec fn shows_size(state: State, line: Str, asset: AssetName) -> Bool {
   match state.assets.row(asset)?.bytes {
     some(bytes) => line == "{asset} {bytes}"
     none => line == "{asset} unsized"
+  }
+}
+
+spec fn shows_keeper(state: State, line: Str) -> Bool {
+  any name: WorkstationName {
+    any kept: List<AssetName> {
+      keepers.is_kept_list(state, name, kept)
+        and line == "{name} {kept.size} {space.sum_of_sizes(state.assets, kept)}"
+    }
+  }
+}
+
+spec fn shows_usage(state: State, line: Str) -> Bool {
+  any usage: Usage {
+    space.is_exact(state, usage)
+      and line == "{usage.folder} {usage.used} {usage.unused} {usage.condemned} {usage.unsized}"
   }
 }
