@@ -60,16 +60,6 @@ pub fn sweep(edit state: State, folder: Folder) -> List<AssetName> {
     source_is_sweepable(state, folder, key.0, key.1)
   }
 
-  prove every route: reach.Route {
-    if state.is_intact()
-        and reach.is_path(state, route.assets)
-        and not members.has(route.assets[0]) {
-      every asset in route.assets { not members.has(asset) }
-    }
-  } by {
-    reach.path_stays_outside(state, Set.of(members), route.assets, route.assets.size)
-  }
-
   move_to_condemned(edit state, members)
   members
 }
@@ -105,7 +95,6 @@ fn unneeded(state: State, folder: Folder) -> List<AssetName> {
       needed.has(asset)
     }
   } by {
-    prove ways_in.has(asset)
     reach.leads_to_itself(state, asset)
   }
 

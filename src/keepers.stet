@@ -1,6 +1,6 @@
 // Works out which assets are in use only because of one workstation.
-import ./names { AssetName, is_ascending, WorkstationName }
 import ./folders
+import ./names { AssetName, is_ascending, WorkstationName }
 import ./reach { is_in_use, leads_to }
 import ./state { LinkKey, ReferenceKey, State }
 
@@ -58,6 +58,7 @@ fn find_keepers(state: State) -> Map<AssetName, Keeper> {
 
   var keepers = Map<AssetName, Keeper>()
   for row in state.references.all() {
+    // Each keeper so far really reaches its asset, and has been passed along every link.
     invariant are_justified(state, keepers) and follow_links(state, keepers)
     invariant every key: ReferenceKey {
       if state.references.row(key) is some(reference) {
@@ -186,15 +187,6 @@ pub proof fn retirement_frees_what_was_kept(before: State, after: State, name: W
   claim every asset: AssetName {
     keeps_alone(before, name, asset) == (is_in_use(before, asset) and not is_in_use(after, asset))
   } by {
-    prove every root: AssetName {
-      leads_to(after, root, asset) == leads_to(before, root, asset)
-    }
-
-    prove every holder: WorkstationName {
-      reaches(after, holder, asset) == (holder != name and reaches(before, holder, asset))
-    }
-
-    in_use_is_reached(before, asset)
     in_use_is_reached(after, asset)
   }
 }

@@ -187,11 +187,9 @@ fn list_reasons(state: State, asset: AssetName) -> List<Text> {
   claim if succeeds and is_any_recovering(state) { shows_use(state, result, asset) }
 
   assets.check_present(state, asset)
-  proof reach.chains_are_in_use(state)
   match chains.explain(state, asset) {
     :kept(root, chain) => describe_chain(state, root, chain)
     :abandoned(group) => {
-      proof reach.abandoned_is_unused(state, group)
       workstations.check_recovered(state)
       describe_group(group)
     }

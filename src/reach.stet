@@ -69,13 +69,6 @@ pub fn unused(state: State, folder: Folder) -> List<AssetName> {
   }
 
   proof chains_are_in_use(state)
-  prove every group: Set<AssetName> {
-    if is_abandoned(state, group) {
-      every asset: AssetName { not (group.has(asset) and is_in_use(state, asset)) }
-    }
-  } by {
-    abandoned_is_unused(state, group)
-  }
 
   live = live_assets(state)
   folders.names_in(state.assets, folder).filter(asset => not live.has(asset))
@@ -219,27 +212,6 @@ pub proof fn chains_are_in_use(state: State) {
 pub proof fn abandoned_is_unused(state: State, group: Set<AssetName>) {
   require is_abandoned(state, group)
   claim every asset: AssetName { not (group.has(asset) and is_in_use(state, asset)) }
-
-  prove every route: Route {
-    if is_chain(state, route.assets) {
-      every asset in route.assets { not group.has(asset) }
-    }
-  } by {
-    path_stays_outside(state, group, route.assets, route.assets.size)
-  }
-}
-
-pub proof fn path_stays_outside(
-  state: State,
-  group: Set<AssetName>,
-  path: [AssetName],
-  count: Int,
-) {
-  require is_abandoned(state, group), is_path(state, path), not group.has(path[0])
-  require 0 <= count <= path.size
-  claim every i in 0..count { not group.has(path[i]) }
-
-  if count > 0 { path_stays_outside(state, group, path, count - 1) }
 }
 
 // The set has whatever its own assets link to.
