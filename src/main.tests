@@ -204,6 +204,19 @@ test "requests that race with a retirement leave the retired workstation nothing
   })
 }
 
+test "a listing shows one moment, while a size and a retirement race with it" {
+  with_server(() => {
+    _ = id_in(send("ann", "REGISTER frame"))
+    _ = id_in(send("bo", "HOLD frame"))
+    expect send("ann", "SIZE frame 1") == "OK"
+    replies = race([("bo", "SIZE frame 20"), ("operator", "RETIRE bo"), ("cy", "KEEPS")])
+    expect replies[0] is "OK" | "ERR retired"
+    after = "OK 2\nann 1 {if replies[0] == "OK" { 20 } else { 1 }}\ncy 0 0"
+    expect replies[2] == "OK 3\nann 0 0\nbo 0 0\ncy 0 0" or replies[2] == after
+    expect send("cy", "KEEPS") == after
+  })
+}
+
 // ## Failures
 
 // Returns all that an operator can see of the scene, the scan and who has them.
