@@ -28,6 +28,12 @@ def token(name):
     return f"a-token-just-for-{name}"
 
 
+def write_tokens(workstations):
+    with open("tokens", "w") as file:
+        for name in [*workstations, "operator"]:
+            print(name, int(name == "operator"), token(name), file=file)
+
+
 def send_all(caller, requests):
     """Sends the requests on one connection without waiting, and returns every line of the replies."""
     with socket.create_connection(("127.0.0.1", PORT), timeout=300) as connection:
@@ -190,10 +196,7 @@ def sweep():
 
 
 def main():
-    with open("tokens", "w") as file:
-        for name in [*CAMERAS, "editor", "hoarder", "operator"]:
-            print(name, int(name == "operator"), token(name), file=file)
-
+    write_tokens([*CAMERAS, "editor", "hoarder"])
     with running_server():  # This one ends by being killed.
         shoot()
         reach_quotas()
@@ -215,4 +218,5 @@ def main():
         sweep()
 
 
-main()
+if __name__ == "__main__":
+    main()

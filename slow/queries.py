@@ -1,0 +1,48 @@
+#!/usr/bin/env python3
+"""Checks that the queries answer within a minute, with 50 workstations all at their quota.
+
+Usage: slow/queries.py PROGRAM PORT
+"""
+import os
+import random
+import sys
+import tempfile
+import time
+from pathlib import Path
+
+os.environ.update(PROGRAM=os.path.abspath(sys.argv[1]), PORT=sys.argv[2], ASSETS="1000000")
+sys.dont_write_bytecode = True
+sys.path.append(str(Path(__file__).resolve().parent.parent / "test"))
+import load
+
+
+def hold_up_to_quotas():
+    rng, batch = random.Random(2), 500_000
+    with load.step("reach every camera's quota of references"):
+        for _ in range(load.ASSETS, len(load.CAMERAS) * load.MAX_REFERENCES, batch):
+            frames = rng.choices(load.FRAMES, k=batch)
+            load.create_together(load.CAMERAS, [f"HOLD {frame}" for frame in frames])
+
+
+def time_queries():
+    line_counts = {
+        "UNUSED frames/": 0,
+        "SPACE /": 2,
+        "SPACE frames/": 1 + load.ASSETS,
+        "KEEPS": len(load.CAMERAS),
+        "KEEPS camera-0": 0,
+    }
+    for query, count in line_counts.items():
+        began = time.monotonic()
+        with load.step(query):
+            assert load.send("operator", query)[0] == f"OK {count}"
+        assert time.monotonic() - began < 60
+
+
+with tempfile.TemporaryDirectory() as folder:
+    os.chdir(folder)
+    load.write_tokens(load.CAMERAS)
+    with load.running_server():
+        load.shoot()
+        hold_up_to_quotas()
+        time_queries()
