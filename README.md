@@ -1,5 +1,5 @@
 # Studio Asset Reference Keeper
-A TCP server that decides which of a studio's frames and set scans are truly unused. Workstations tell it what they hold, what they're passing to a colleague and which assets use which. It lists what can be deleted, and shows the chain that keeps anything else alive.
+A TCP server that decides which of a studio's frames and set scans are truly unused. Workstations tell it what they hold, what they're passing to a colleague and which assets use which. It lists what can be deleted and how much space that would free, and shows the chain that keeps anything else alive.
 
 ## Running it
 Build it with `stet build`. Give each caller a line in a tokens file, with its name, its role (0 for a workstation, 1 for an operator) and a random token:
@@ -47,12 +47,14 @@ A request is one line of words, and the first has to be `AUTH token`. Here Ann p
 | `DECLINE id` | refuse a handoff | `OK` |
 | `LINK source target` | say that an asset that it holds uses another | `OK id` |
 | `UNLINK source target id` | say that it no longer does | `OK` |
+| `SIZE asset bytes` | record the size of an asset that it holds, in 1 to 15 digits | `OK` |
 | `READY` | say that it has declared all that it uses, after a restore. If it's active already, this only counts as its last change | `OK` |
 
 | An operator sends | To | Reply |
 |-|-|-|
 | `RETIRE workstation` | end its references and the handoffs to it, and refuse it from now on | `OK count` |
 | `CONDEMN asset` | close an unused asset to new references, along with the unused ones that lead to it | a listing of the files to remove |
+| `SWEEP folder` | condemn every unused asset in the folder, except those that an asset outside it leads to | a listing of the files to remove |
 | `FORGET asset` | free a condemned asset's name, once its file is gone | `OK` |
 
 **Remove a file only after it has been condemned,** since a workstation can still pick up an asset that's merely unused. Have one program do the removing, or a slower one could remove a new file that has a forgotten name. A name may look like `-rf`, `*` or `$(x)`, or be a folder with live files in it. So remove just that one file, as `rm -- "$name"` does.
@@ -61,21 +63,48 @@ A request is one line of words, and the first has to be `AUTH token`. Here Ann p
 
 | Anyone asks | For a listing of |
 |-|-|
-| `UNUSED` | the assets that can be deleted |
+| `UNUSED`, `UNUSED folder` | the assets that can be deleted |
 | `WHY asset` | a shortest chain: `hold id workstation asset` or `handoff id sender recipient asset`, and then each `link id source target`. If there's none, it's `unused asset` for each one that `CONDEMN` would take |
-| `CONDEMNED` | the assets whose files are still to be removed |
+| `CONDEMNED`, `CONDEMNED folder` | the assets whose files are still to be removed |
+| `SPACE folder` | `folder used unused condemned unsized`, for the folder and then each one directly inside it that has an asset. The first three numbers are bytes, and the last counts the unsized assets of all three kinds |
+| `KEEPS workstation` | `asset bytes` or `asset unsized`, for each asset that retiring it now would leave unused |
+| `KEEPS` | `name count bytes`, which sums that up for each workstation that isn't retired |
 | `REFERENCES workstation` | its holds, and the unfinished handoffs to and from it |
 | `LINKS asset` | the links from it |
 | `WORKSTATIONS` | each name, `active`, `recovering` or `retired`, its number of references, and the time of its last change or `never` |
 
-A listing is `OK n` and then n lines. A rejection is `ERR word`, and [src/rejection.stet](src/rejection.stet) explains each word. The connection is closed after `ERR syntax` or a failed sign-in, and after ten idle minutes.
+A *folder* is an asset's name followed by `/`, and contains the names that begin with it, at any depth. So `ep1/` contains neither `ep1` nor `ep10/a`. `/` alone contains everything.
+
+**Sizes are taken on trust, and the last to arrive wins,** even if it was measured earlier. An asset is *unsized* until it's given one, and adds no bytes to a total. A size lasts until `FORGET`, and never affects what can be deleted.
+
+A listing is `OK n` and then n lines. Those of `UNUSED`, `CONDEMNED`, `SWEEP`, `KEEPS` and `SPACE` are sorted byte by byte on their first word, apart from `SPACE`'s first. A rejection is `ERR word`, and [src/rejection.stet](src/rejection.stet) explains each word. The connection is closed after `ERR syntax` or a failed sign-in, and after ten idle minutes.
 
 A rejected request changes nothing, but after `ERR uncertain` or no reply, it may have been saved. If the connection was lost, it may even be saved a little later. Sending `HOLD` or `PASS` again then makes a second reference, so look in `REFERENCES` first.
+
+## Clearing up
+Here a take has been rejected, but an unused promo outside the episode links to its second frame. The promo could still be picked up, so the sweep leaves that frame.
+
+    operator> SPACE ep1/                      OK 3
+                                              ep1/ 4000 321 0 1
+                                              ep1/sh1/ 0 321 0 0
+                                              ep1/sh2/ 4000 0 0 0
+    operator> UNUSED ep1/sh1/                 OK 3
+                                              ep1/sh1/1.exr
+                                              ep1/sh1/2.exr
+                                              ep1/sh1/take
+    operator> SWEEP ep1/sh1/                  OK 2
+                                              ep1/sh1/1.exr
+                                              ep1/sh1/take
+    $ rm -- ep1/sh1/1.exr ep1/sh1/take
+    operator> FORGET ep1/sh1/1.exr            OK
+    operator> FORGET ep1/sh1/take             OK
+
+Remove just the files that `SWEEP` lists, and **never the folder itself.** If its reply is lost, `CONDEMNED ep1/sh1/` has the names. `WHY` shows what leads to an asset that was left. Before you retire a workstation, `KEEPS` shows what that would leave unused.
 
 ## Restoring a backup
 A backup is a copy of the data folder, taken while the server is stopped. It lacks all that was declared since, and the server can't tell. So the operator says so with `--restored`, and every workstation that isn't retired becomes *recovering*, whether it's in the tokens file, in the data or in both.
 
-While any is recovering, `UNUSED`, `CONDEMNED`, `CONDEMN` and a `WHY` that would say `unused` get `ERR recovering`. All else works as usual. A workstation stops recovering only by its own `READY`, or by being retired. Time, a crash or an ordinary start doesn't end it.
+While any is recovering, `UNUSED`, `CONDEMNED`, `SPACE`, `KEEPS`, `CONDEMN`, `SWEEP` and a `WHY` that would say `unused` get `ERR recovering`. All else works as usual. A workstation stops recovering only by its own `READY`, or by being retired. Time, a crash or an ordinary start doesn't end it.
 
 **The operator:**
 1. Stop the server. Stop the program that removes files too, and discard any listing that it has.
@@ -90,20 +119,23 @@ While any is recovering, `UNUSED`, `CONDEMNED`, `CONDEMN` and a `WHY` that would
 2. `HOLD` each asset that it uses and doesn't hold there. After `ERR missing`, `REGISTER` it. After `ERR condemned`, have the operator `FORGET` the name, and then `REGISTER` it.
 3. `PASS` again each unfinished handoff that it sent and that's missing, and give the colleague the new id. If it has let go of the asset, it takes a hold as in step 2 first. `CONFIRM` or `DECLINE` again the handoffs to it that came back unfinished, and `HOLD` an asset whose sender has been retired and can't pass it again.
 4. Check the `LINKS` of all those assets against their files, and `LINK` what's missing. Do the same for the assets that they use, all the way down, whoever first linked them. For that it has to hold each source, and each target has to be registered, as in step 2.
-5. `RELEASE` the holds that it doesn't need, and `UNLINK` what's no longer true. One that's left only keeps a file for longer.
-6. Send `READY`, once each of its declarations has been answered with `OK`. `READY` is accepted even if one just before it was refused. If the connection is lost first, begin again at step 1, as there may have been another restore.
+5. `SIZE` each of those assets again while it holds them. Sizes from after the backup are gone, and older ones are back.
+6. `RELEASE` the holds that it doesn't need, and `UNLINK` what's no longer true. One that's left only keeps a file for longer.
+7. Send `READY`, once each of its declarations has been answered with `OK`. `READY` is accepted even if one just before it was refused. If the connection is lost first, begin again at step 1, as there may have been another restore.
 
 **What the server can't know:**
 - Without `--restored` it trusts its data, even if that's old or cut short, and can list an asset that's in use. So use the option after any damage to the folder too.
 - It takes each `READY` on trust. What nobody declared can be deleted, and an unused asset may lack links that were made since the backup.
 - It can't know which files were removed since the backup. Their names may be back in the catalog, where they can be held, or in `CONDEMNED`. Files that were registered since, and that nobody declares, aren't tracked at all.
 
-A release from before `--restored` won't open data in which a workstation has been recovering.
+A release from before `--restored` won't open data in which a workstation has been recovering. Going back to a release from before `SIZE` takes a backup from before the upgrade.
 
 ## Limits
 An asset's name is a relative path of up to 255 printable ASCII characters, with no spaces or backslashes, and no part that's empty, `.` or `..`. A workstation's has up to 64 of `a-z 0-9 - _ .`. The quotas are a million assets and two million links, and for each workstation, 250,000 references, including the handoffs to it, and 10,000 unfinished handoffs that it sent. Condemned assets have no quota, and take up memory until they're forgotten.
 
-With a million assets of the longest names, two million links and 1.25 million references, `WHY` took 8 seconds and a restart 13. The worst case that we know is to condemn all million assets as one group, which holds up other callers' changes for a minute and a half. That run needed 12 GB of memory, and `slow/largest.sh tmp/main 7400` repeats it. A change that takes over about two minutes gets `ERR unsaved`. We've seen that happen to this group on a slower machine, where it has to be split with `UNLINK` first.
+With a million assets of the longest names, two million links and 1.25 million references, `WHY` took 8 seconds and a restart 13. The worst case that we know is to condemn all million assets as one group, which holds up other callers' changes for a minute and a half. That run needed 12 GB of memory, and `slow/largest.sh tmp/main 7400` repeats it. A change that takes over about two minutes gets `ERR unsaved`. We've seen that happen to this group on a slower machine, where it has to be split with `UNLINK` first. A `SWEEP` of as many assets takes as long and has the same limit, so sweep a very large folder one subfolder at a time first.
+
+With that catalog and 50 workstations all at their quota, which is 12.5 million references, `UNUSED`, `SPACE` and `KEEPS` each took under 30 seconds, asked one at a time. `slow/queries.py tmp/main 7400` repeats that.
 
 ## What's proved
 The proofs assume that the store works as it says. They're about requests that finish, and don't rule out a panic, which saves nothing.
@@ -121,17 +153,21 @@ The proofs assume that the store works as it says. They're about requests that f
 
 **Of commands and orders** (commands.stet, orders.stet):
 - A workstation can end or confirm only its own reference, with the very id that it gives. It can end a link only by its latest id.
-- An accepted command does just what the table above says to references, links and assets. `REGISTER`, `HOLD`, `PASS` and `LINK` leave what they made under the id in their reply.
-- A command is accepted only if it's valid, within the quotas and from a workstation that isn't retired. Such a command is never refused, provided that the caller's hold is found for `PASS`, `LINK` and `UNLINK`. Finding it is only tested.
+- An accepted command does just what the table above says to references, links, assets and sizes. `REGISTER`, `HOLD`, `PASS` and `LINK` leave what they made under the id in their reply.
+- A command is accepted only if it's valid, within the quotas and from a workstation that isn't retired. Such a command is never refused, provided that the caller's hold is found for `PASS`, `LINK`, `UNLINK` and `SIZE`. Finding it is only tested.
 - No command takes a count over its quota, whether it's the caller's or a colleague's.
 - `READY` ends its caller's recovery, counts as its last change, and touches no reference or link. No other command starts or ends a recovery, and the only order that changes a workstation is the one to retire it.
-- The only order that touches a reference is the one to retire its workstation, which ends them all.
-- `CONDEMN` is accepted just when the asset is in the catalog and unused, and no workstation is recovering. Its reply names just what it condemned, all of which leads to that asset and none of which is in use. Only `FORGET` frees such a name.
+- The only order that touches a reference is the one to retire its workstation, which ends them all. The assets that stop being in use are just those that it alone kept, as `KEEPS` lists them.
+- `CONDEMN` is accepted just when the asset is in the catalog and unused, and no workstation is recovering. Its reply names just what it condemned, all of which leads to that asset and none of which is in use.
+- `SWEEP` is accepted just when no workstation is recovering, and its reply names just what it condemned. That's every unused asset in the folder that no asset outside it leads to, so no asset that's left in the catalog leads to any of them. This starts from the rule above, that no reference or link involves an asset outside the catalog.
+- An asset keeps its size when it's condemned, and only `FORGET` ends that size or frees the name. No size affects what can be condemned or is listed as unused.
 
 **Of the listings** (queries.stet):
-- While a workstation is recovering, `UNUSED` and `CONDEMNED` are refused, and `WHY` answers just when it has a chain to show. At other times, unless the server is busy, the first two answer, and `WHY` does for any asset in the catalog.
-- `UNUSED` has no line for an asset that a workstation or an unfinished handoff can reach. It has one for all the rest of the catalog, including groups that refer only to each other.
-- `CONDEMNED` lists just the condemned assets.
+- While a workstation is recovering, `UNUSED`, `CONDEMNED`, `SPACE` and `KEEPS` are refused, and `WHY` answers just when it has a chain to show. At other times, unless the server is busy, they all answer, provided that the workstation given to `KEEPS` is known and the asset given to `WHY` is in the catalog.
+- `UNUSED` has no line for an asset that a workstation or an unfinished handoff can reach. It has one for all the rest of the folder's part of the catalog, including groups that refer only to each other, and for nothing else.
+- `CONDEMNED` lists just the folder's condemned assets.
+- `KEEPS workstation` lists just the assets that it reaches and no other workstation does, in order and with their sizes.
+- Each line of `SPACE`, and of `KEEPS` alone, has the exact totals for the folder or workstation that it names, with each asset counted once.
 - `WHY` shows a chain that's really there, with its real ids, or else a group that nobody can reach. That an id has no line break in it rests on the store.
 
 **Of a connection** (talk.stet):
@@ -146,7 +182,9 @@ That a retirement is never undone is checked on every change. So are the rules o
 ## What's only tested
 - Parsing, reading the options and the tokens file, checking a token, and that no token is logged, saved or sent back.
 - Which word a rejection has, the count in `RETIRE`'s reply, and the listings of `REFERENCES`, `LINKS` and `WORKSTATIONS`.
+- Which names a folder contains, since the proofs share that definition with the code.
+- Which folders get a line in `SPACE` and which workstations in `KEEPS` alone, and the order of every listing but `KEEPS workstation`.
 - That a chain is a shortest one, and that the group which `WHY` shows is the one that `CONDEMN` would take.
 - That answered changes survive races, crashes and a failing disk, and that a reply doesn't wait for the request after it.
 - That the steps of a restore bring back all that's in use. The proofs only go by the references and links that the server has.
-- The server at full size. The tests reach small versions of all four quotas, and test/load.py reaches the real ones on references and handoffs. Only slow/largest.sh has a million assets and two million links.
+- The server at full size. The tests reach small versions of all four quotas, and test/load.py reaches the real ones on references and handoffs. Only the scripts in slow/ have a million assets and two million links.
