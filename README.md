@@ -133,9 +133,9 @@ A release from before `--restored` won't open data in which a workstation has be
 ## Limits
 An asset's name is a relative path of up to 255 printable ASCII characters, with no spaces or backslashes, and no part that's empty, `.` or `..`. A workstation's has up to 64 of `a-z 0-9 - _ .`. The quotas are a million assets and two million links, and for each workstation, 250,000 references, including the handoffs to it, and 10,000 unfinished handoffs that it sent. Condemned assets have no quota, and take up memory until they're forgotten.
 
-With a million assets of the longest names, two million links and 1.25 million references, `WHY` took 8 seconds and a restart 13. The worst case that we know is to condemn all million assets as one group, which holds up other callers' changes for a minute and a half. That run needed 12 GB of memory, and `slow/largest.sh tmp/main 7400` repeats it. A change that takes over about two minutes gets `ERR unsaved`. We've seen that happen to this group on a slower machine, where it has to be split with `UNLINK` first. A `SWEEP` of as many assets takes as long and has the same limit, so sweep a very large folder one subfolder at a time first.
+With a million assets of the longest names, two million links and 1.25 million references, `WHY` took 8 seconds and a restart 13. The worst case that we know is to condemn all million assets as one group, which holds up other callers' changes for a minute and a half. That run needed 12 GB of memory, and `slow/largest.sh tmp/main 7400` repeats it. A change that takes over about two minutes gets `ERR unsaved`. We've seen that happen to this group on a slower machine, where it has to be split with `UNLINK` first. `SWEEP` has the same limit, and took 47 seconds for half a million such assets. So sweep a very large folder's subfolders first.
 
-With that catalog and 50 workstations all at their quota, which is 12.5 million references, `UNUSED`, `SPACE` and `KEEPS` each took under 30 seconds, asked one at a time. `slow/queries.py tmp/main 7400` repeats that.
+With that catalog and 50 workstations all at their quota, which is 12.5 million references, `UNUSED`, `SPACE` and `KEEPS` each took 20 to 36 seconds, asked one at a time. `slow/queries.py tmp/main 7400` repeats that.
 
 ## What's proved
 The proofs assume that the store works as it says. They're about requests that finish, and don't rule out a panic, which saves nothing.
