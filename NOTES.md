@@ -1,11 +1,11 @@
 # Notes
 
 ## Open questions
-None.
+- Should `WRAP` tell its caller when `id` wasn't its last hold in the folder? The ticket has it release "the rest", but a `WRAP` that arrives late would then break rule 2. So it leaves the holds that were taken after `id`, and just doesn't count them.
 
 ## Rules that must always hold
 1. An asset is never listed for deletion while a workstation or an unfinished handoff can reach it.
-2. A late release never cancels a newer reference. So no id is given twice, even after its reference has ended.
+2. A late release never cancels a newer reference. So no id is given twice, even after its reference has ended, and `WRAP` never ends a hold that was taken after the one that it names.
 3. A silent workstation keeps its references until an operator retires it.
 4. Every asset that nobody can reach is listed, even in a group whose members refer only to each other, unless a workstation is recovering.
 5. The chain that's shown for an asset is really there, from a workstation or a handoff to that asset.
@@ -16,6 +16,8 @@ None.
 10. `SWEEP` never condemns an asset that's outside its folder, that's in use, or that an asset left in the catalog leads to. It condemns all the others.
 11. `KEEPS workstation` names exactly the assets that retiring it at that moment would add to `UNUSED`.
 12. A total counts each of its assets once, however many references or links reach it, and no size affects what can be deleted.
+13. `WRAP` ends only its caller's own holds, and only on assets in its folder.
+14. `WRAP`'s count is exactly the number of holds that it ended, and a rejected `WRAP` ends none.
 
 After a restore, these rules go by the restored data and what's declared after it. No record is kept outside the data folder.
 
@@ -34,6 +36,7 @@ After a restore, these rules go by the restored data and what's declared after i
 - A handoff keeps its asset alive, but its recipient has to confirm it before passing it on, changing its links or releasing it.
 - A workstation may pass an asset to itself, as from one of its programs to another.
 - Confirming a handoff or retiring a workstation a second time succeeds, and changes no reference.
+- For `WRAP`, a hold that came by a handoff was taken at its first `CONFIRM`, though its id dates from the `PASS`. Releases from before `WRAP` didn't record that moment, so a handoff that was confirmed under one counts from its `PASS`.
 - Condemning can't be undone. To keep the file, forget the asset, and register it and its links again.
 - During a recovery, `WHY` on a condemned name still gets `ERR condemned`.
 - A listing shows one moment's saved state. Four are served at a time, and one for each address. A query that waits 30 seconds for its turn gets `ERR busy`.
