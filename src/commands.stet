@@ -25,7 +25,8 @@ pub fn run(
       state.references.row(key) == reference
         or (key.0 == caller
           and command == :confirm(key.1)
-          and state.references.row(key) == Reference { ..reference, status: :held })
+          and state.references.row(key)
+            == Reference { ..reference, status: :held, confirmed_at: new_id })
         or (key.0 == caller and command == :release(key.1) and reference.status is :held)
         or (key.0 == caller and command == :decline(key.1) and reference.status is not :held)
     }
@@ -136,7 +137,7 @@ pub fn run(
       "OK {new_id}"
     }
     :confirm(id) => {
-      references.confirm(edit state, caller, id)
+      references.confirm(edit state, caller, id, new_id)
       "OK"
     }
     :decline(id) => {
@@ -237,10 +238,12 @@ spec fn reference_after(
       asset,
       status: :in_transit(caller),
     }
-    :confirm(id) if key == (caller, id) => Reference {
-      asset: (try before.references.row(key)).asset,
-      status: :held,
-    }
+    :confirm(id)
+      if key == (caller, id) and before.references.row(key)?.status != :held => Reference {
+        asset: (try before.references.row(key)).asset,
+        status: :held,
+        confirmed_at: new_id,
+      }
     :release(id) | :decline(id) if key == (caller, id) => none
     else => before.references.row(key)
   }

@@ -27,7 +27,7 @@ pub fn release(edit state: State, caller: WorkstationName, id: Id) {
 
 pub spec fn holds(state: State, holder: WorkstationName, asset: AssetName) -> Bool {
   any id: Id {
-    state.references.row((holder, id)) == Reference { asset, status: :held }
+    state.references.row((holder, id)) is some(reference) and reference.is_hold_on(asset)
   }
 }
 
@@ -79,12 +79,14 @@ pub fn pass(
   state.references.insert((recipient, id), Reference { asset, status: :in_transit(sender) })
 }
 
-// The reference keeps the handoff's id, so it's harmless to confirm twice.
-pub fn confirm(edit state: State, caller: WorkstationName, id: Id) {
+// The reference keeps the handoff's id, so it's harmless to confirm twice. A repeat mustn't make
+// the hold look newer, or a WRAP that names it would end the holds that were taken in between.
+pub fn confirm(edit state: State, caller: WorkstationName, id: Id, new_id: Id) {
   claim if succeeds { state.references.row((caller, id))?.status == :held }
 
   reference = find(state, caller, id)
-  state.references.put((caller, id), Reference { ..reference, status: :held })
+  if reference.status is :held { return }
+  state.references.put((caller, id), Reference { ..reference, status: :held, confirmed_at: new_id })
 }
 
 // This isn't a release, so that a late refusal can't undo a receipt that has been confirmed since.

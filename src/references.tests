@@ -73,6 +73,18 @@ test "a handoff's messages do no harm when they arrive out of order" {
   expect studio.send("bo", "CONFIRM {id}") == "ERR stale"
 }
 
+test "a handoff is taken when it's first confirmed, however often that's repeated" {
+  var studio = Studio()
+  handoff = pass_frame(edit studio)
+  earlier = studio.create("bo", "HOLD frame")
+  expect studio.send("bo", "CONFIRM {handoff}") == "OK"
+  later = studio.create("bo", "HOLD frame")
+  for id in [handoff, earlier] { expect studio.send("bo", "CONFIRM {id}") == "OK" }
+
+  places = [earlier, handoff, later].map(id => find(studio.state, "bo", id).taken_at(id))
+  expect places[0] < places[1] < places[2]
+}
+
 test "a workstation can pass only what it holds, and only to a known colleague" {
   var studio = Studio()
   id = pass_frame(edit studio)

@@ -16,7 +16,21 @@ pub type ReferenceKey = (WorkstationName, Id)
 // there's no gap between the sender letting go and the recipient confirming.
 pub type Status = held | in_transit(sender: WorkstationName)
 
-pub data Reference { asset: AssetName, status: Status }
+pub data Reference {
+  asset: AssetName,
+  status: Status,
+
+  // A handoff keeps its id when it becomes a hold, so that id doesn't say when the hold was taken.
+  // This is the one that its first CONFIRM used up. No caller ever sees it.
+  confirmed_at: Id? = none,
+}
+
+// Returns the place of the hold with this id in the order that holds were taken.
+pub fn Reference.taken_at(self, id: Id) -> Id { @confirmed_at else id }
+
+pub spec fn Reference.is_hold_on(self, asset: AssetName) -> Bool {
+  @status is :held and @asset == asset
+}
 
 pub data ReferenceIndexes { asset: store.Index<AssetName>, sender: store.Index<WorkstationName> }
 
@@ -134,7 +148,8 @@ spec fn only_holders_unlink(before: State, after: State, now: Moment) -> Bool {
   every key: LinkKey {
     if before.links.has(key) and not after.links.has(key) and after.assets.has(key.0) {
       any hold: ReferenceKey {
-        before.references.row(hold) == Reference { asset: key.0, status: :held }
+        before.references.row(hold) is some(reference)
+          and reference.is_hold_on(key.0)
           and after.has_just_heard(hold.0, now)
       }
     }
