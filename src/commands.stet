@@ -1,5 +1,6 @@
 // A workstation's commands. Each edits a draft of the State, which is discarded if it's rejected.
 import ./assets
+import ./folders
 import ./ids
 import ./links
 import ./names { AssetName, Id, WorkstationName }
@@ -132,6 +133,10 @@ pub fn run(
       references.release(edit state, caller, id)
       "OK"
     }
+    :wrap(folder, id) => {
+      ended = references.wrap(edit state, caller, folder, id)
+      "OK {ended}"
+    }
     :pass(asset, recipient) => {
       references.pass(edit state, caller, asset, recipient, new_id, quotas)
       "OK {new_id}"
@@ -174,6 +179,9 @@ spec fn is_valid(state: State, caller: WorkstationName, command: Command, quotas
       and can_hold_more
     :hold(asset) => assets.is_present(state, asset) and can_hold_more
     :release(id) => state.references.row((caller, id))?.status == :held
+    :wrap(folder, id) => state.references.row((caller, id)) is some(last)
+      and last.status is :held
+      and folders.contains(folder, last.asset)
     :pass(asset, recipient) => assets.is_present(state, asset)
       and references.holds(state, caller, asset)
       and can_act(state, recipient)

@@ -25,7 +25,7 @@ data Model {
   sizes: Map<Text, Int> = Map(),
   retired: Set<Text> = Set(),
   recovering: Set<Text> = Set(),
-  roots: List<Root> = [],
+  roots: List<Root> = [],  // The holds are in the order that they were taken.
   edges: List<Edge> = [],
 }
 
@@ -73,11 +73,21 @@ fn Model.command(edit self, caller: Str, line: Str, new_id: Str) -> Bool {
     }
     ["SIZE", asset, bytes] if @holds(caller, asset) =>
       @sizes[asset] = bytes.to_int() else panic("the test sends a number")
+    ["WRAP", folder, id] => {
+      own = @roots.filter(root => root.holder == caller and root.sender is none)
+      gathered = own.filter(root => is_inside(root.asset, folder)).map(root => root.id)
+      last = gathered.find(id) else return false
+      @roots.retain(root => not gathered[..last + 1].has(root.id))
+    }
     ["READY"] => _ = @recovering.swap_remove(caller)
     [verb, id] => {
       at = @roots.find_where(root => root.id == id and root.holder == caller) else return false
       match (verb, @roots[at].sender is none) {
-        ("CONFIRM", _) => @roots[at].sender = none
+        ("CONFIRM", true) => {}
+        ("CONFIRM", false) => {
+          handoff = @roots.remove(at)
+          @roots.push(Root { ..handoff, sender: none })
+        }
         ("RELEASE", true) | ("DECLINE", false) => _ = @roots.remove(at)
         else => return false
       }
@@ -244,7 +254,7 @@ fn Model.new_request(self, edit rng: random.Rng) -> (Text, Text) {
   file = pick(edit rng, files)
   root = rng.choice(@roots) else return (anyone, "{pick(edit rng, ["REGISTER", "HOLD"])} {file}")
   caller = if rng.below(5) == 0 { anyone } else { root.holder }
-  match rng.below(114) {
+  match rng.below(122) {
     0..=9 => (anyone, "REGISTER {file}")
     10..=17 => (anyone, "HOLD {file}")
     18..=44 => (caller, "RELEASE {root.id}")
@@ -258,6 +268,7 @@ fn Model.new_request(self, edit rng: random.Rng) -> (Text, Text) {
     85 => ("operator", "RETIRE {anyone}")
     86..=89 => ("operator", "SWEEP {pick(edit rng, folder_names)}")
     90..=99 => (caller, "SIZE {root.asset} {rng.below(20)}")
+    100..=107 => (caller, "WRAP {pick(edit rng, folder_names)} {root.id}")
     else => (caller, "LINK {root.asset} {file}")
   }
 }
@@ -269,6 +280,7 @@ fn Model.send(edit self, edit studio: Studio, caller: Str, line: Str) {
     expect lines_in(reply) == @swept(folder)
   }
 
+  roots_before = @roots.size
   is_accepted = if caller == "operator" {
     @order(line)
   } else {
@@ -276,6 +288,7 @@ fn Model.send(edit self, edit studio: Studio, caller: Str, line: Str) {
   }
 
   expect reply.starts_with("OK") == is_accepted
+  if is_accepted and line.starts_with("WRAP ") { expect reply == "OK {roots_before - @roots.size}" }
 }
 
 test "the server agrees with a model, while requests are repeated late" (seed: u64) {

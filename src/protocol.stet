@@ -10,6 +10,7 @@ pub type Command =
   | register(asset: AssetName)
   | hold(asset: AssetName)
   | release(id: Id)
+  | wrap(folder: Folder, id: Id)
   | pass(asset: AssetName, recipient: WorkstationName)
   | confirm(id: Id)
   | decline(id: Id)
@@ -43,6 +44,7 @@ pub fn parse(line: [u8]) -> Request {
     ["REGISTER", asset] => :command(:register(parse_asset(asset)))
     ["HOLD", asset] => :command(:hold(parse_asset(asset)))
     ["RELEASE", id] => :command(:release(parse_id(id)))
+    ["WRAP", folder, id] => :command(:wrap(parse_folder(folder), parse_id(id)))
     ["PASS", asset, name] => :command(:pass(parse_asset(asset), parse_workstation(name)))
     ["CONFIRM", id] => :command(:confirm(parse_id(id)))
     ["DECLINE", id] => :command(:decline(parse_id(id)))

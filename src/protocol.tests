@@ -11,7 +11,7 @@ test "a path that leaves the storage, or has a plainer spelling, is rejected" {
 test "a malformed id or workstation's name is rejected, and isn't cut down to fit" {
   long = "a".repeat(65)
   expect parse(
-    each("RELEASE {long}", "RETIRE {long}", "RETIRE Ann", "PASS frame a/b")
+    each("RELEASE {long}", "WRAP / {long}", "RETIRE {long}", "RETIRE Ann", "PASS frame a/b")
   ) fails :invalid
 }
 
@@ -20,6 +20,7 @@ test "a folder is an asset's name and a slash, or a slash alone" {
   expect parse_folder(folder) == folder
   word = each("ep1", "ep1//", "//", "/ep1/", "./", "ep1/../", "a\\b/", "x".repeat(256) + "/")
   expect parse("{each("UNUSED", "CONDEMNED", "SPACE", "SWEEP")} {word}") fails :invalid
+  expect parse("WRAP {word} 1") fails :invalid
 }
 
 test "a size is 1 to 15 decimal digits" {
@@ -31,7 +32,7 @@ test "a size is 1 to 15 decimal digits" {
 
 test "a line that isn't a command is rejected" {
   expect parse(
-    each("", "HELLO", "register a", "REGISTER", "REGISTER a b", "READY ann")
+    each("", "HELLO", "register a", "REGISTER", "REGISTER a b", "READY ann", "WRAP a/")
   ) fails :syntax
   expect parse([0xff]) fails :syntax
 }

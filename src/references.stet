@@ -1,13 +1,14 @@
 // Taking references, passing them to colleagues and letting them go.
 import ./assets
-import ./names { AssetName, Id, WorkstationName }
+import ./folders
+import ./names { AssetName, Folder, Id, WorkstationName }
 import ./quotas { Quotas }
 import ./rejection { Rejection }
 import ./state { Reference, State }
 import ./workstations
 
 // Each call adds a separate reference, so two programs on one workstation can't cancel each
-// other's.
+// other's with RELEASE.
 pub fn hold(edit state: State, caller: WorkstationName, asset: AssetName, id: Id, quotas: Quotas) {
   claim if succeeds {
     state.references.row((caller, id)) == Reference { asset, status: :held }
@@ -21,8 +22,29 @@ pub fn hold(edit state: State, caller: WorkstationName, asset: AssetName, id: Id
 pub fn release(edit state: State, caller: WorkstationName, id: Id) {
   claim if succeeds { state.references.row((caller, id)) is none }
 
-  if find(state, caller, id).status is not :held { fail Rejection.unconfirmed }
+  _ = find_hold(state, caller, id)
   state.references.remove((caller, id))
+}
+
+// Ends this hold and the caller's earlier ones in the folder, and returns how many that was. Later
+// ones stay, since the request may have been sent before they were taken.
+pub fn wrap(edit state: State, caller: WorkstationName, folder: Folder, id: Id) -> Size {
+  last = find_hold(state, caller, id)
+  if not folders.contains(folder, last.asset) { fail Rejection.stale }
+
+  finished_at = last.taken_at(id)
+  var ended = 0
+  for key in state.references.keys_in(:under(caller)) {
+    reference = state.references.get(key) else panic("each key is listed once")
+    if reference.status is :held
+        and folders.contains(folder, reference.asset)
+        and reference.taken_at(key.1) <= finished_at {
+      state.references.remove(key)
+      ended += 1
+    }
+  }
+
+  ended
 }
 
 pub spec fn holds(state: State, holder: WorkstationName, asset: AssetName) -> Bool {
@@ -52,6 +74,12 @@ fn check_room(state: State, holder: WorkstationName, quotas: Quotas) {
 
 fn find(state: State, caller: WorkstationName, id: Id) -> Reference {
   state.references.get((caller, id)) else fail Rejection.stale
+}
+
+fn find_hold(state: State, caller: WorkstationName, id: Id) -> Reference {
+  reference = find(state, caller, id)
+  if reference.status is not :held { fail Rejection.unconfirmed }
+  reference
 }
 
 // ## Handoffs

@@ -117,3 +117,72 @@ test "a workstation isn't taken for a colleague whose name begins with its own" 
   expect studio.send("operator", "RETIRE ann") == "OK 0"
   expect studio.list("REFERENCES anna") == ["hold {id} anna frame"]
 }
+
+// ## Wrapping a folder
+
+test "WRAP ends each of the caller's holds in the folder, at any depth, and no others" {
+  var studio = Studio()
+  workstations.enroll(edit studio.state, ["anna"])
+  outside =
+    ["ep1", "ep10/a"].map(asset => "hold {studio.create("ann", "REGISTER {asset}")} ann {asset}")
+  for asset in ["ep1/a", "ep1/sh1/b"] { studio.create("ann", "REGISTER {asset}") }
+  annas = studio.create("anna", "HOLD ep1/a")
+  expect studio.send("ann", "CONFIRM {studio.create("anna", "PASS ep1/a ann")}") == "OK"
+  last = studio.create("ann", "HOLD ep1/a")
+
+  expect studio.send("ann", "WRAP ep1/ {last}") == "OK 4"
+  expect studio.list("REFERENCES ann") == outside
+  expect studio.list("REFERENCES anna") == ["hold {annas} anna ep1/a"]
+}
+
+test "WRAP leaves unfinished handoffs, to its caller or from it" {
+  var studio = Studio()
+  studio.create("ann", "REGISTER frame")
+  studio.create("bo", "HOLD frame")
+  (sender, recipient) = each(("ann", "bo"), ("bo", "ann"), ("ann", "ann"))
+  handoff = studio.create(sender, "PASS frame {recipient}")
+  expect studio.send("ann", "WRAP / {studio.create("ann", "HOLD frame")}") == "OK 2"
+  expect studio.list("REFERENCES ann") == ["handoff {handoff} {sender} {recipient} frame"]
+}
+
+test "WRAP has to name one of its caller's holds in the folder" {
+  var studio = Studio()
+  own = studio.create("ann", "REGISTER ep1/a")
+  handoff = studio.create("ann", "PASS ep1/a bo")
+  expect studio.send("ann", each("WRAP ep2/ {own}", "WRAP / {handoff}", "WRAP / unknown"))
+    == "ERR stale"
+  expect studio.send("bo", "WRAP ep1/ {own}") == "ERR stale"
+  expect studio.send("bo", "WRAP {each("ep1/", "ep2/")} {handoff}") == "ERR unconfirmed"
+  expect studio.send("ann", "WRAP ep1/ {own}") == "OK 1"
+}
+
+test "a late or repeated WRAP leaves a newer hold alone" {
+  var studio = Studio()
+  studio.create("ann", "REGISTER ep1/a")
+  last = studio.create("ann", "REGISTER ep1/b")
+  (verb, asset) = each(("HOLD", "ep1/a"), ("REGISTER", "ep1/c"))
+  newer = studio.create("ann", "{verb} {asset}")
+  expect studio.send("ann", "WRAP ep1/ {last}") == "OK 2"
+  expect studio.send("ann", "WRAP ep1/ {last}") == "ERR stale"
+  expect studio.list("REFERENCES ann") == ["hold {newer} ann {asset}"]
+}
+
+test "a late WRAP leaves a handoff that has been confirmed since, though its id is older" {
+  var studio = Studio()
+  handoff = pass_frame(edit studio)
+  last = studio.create("bo", "REGISTER scene")
+  expect studio.send("bo", "CONFIRM {handoff}") == "OK"
+  expect studio.send("bo", "WRAP / {last}") == "OK 1"
+  expect studio.list("UNUSED") == ["scene"]
+}
+
+test "a WRAP that names a handoff ends what was taken before its first CONFIRM" {
+  var studio = Studio()
+  handoff = pass_frame(edit studio)
+  studio.create("bo", "REGISTER earlier")
+  expect studio.send("bo", "CONFIRM {handoff}") == "OK"
+  later = studio.create("bo", "REGISTER later")
+  expect studio.send("bo", "CONFIRM {handoff}") == "OK"
+  expect studio.send("bo", "WRAP / {handoff}") == "OK 2"
+  expect studio.list("REFERENCES bo") == ["hold {later} bo later"]
+}
