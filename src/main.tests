@@ -195,6 +195,25 @@ test "an asset is never unused while the sender's release races with the receipt
   })
 }
 
+test "a WRAP that races with its workstation's newer holds never ends them" {
+  with_server(() => {
+    for program in ["viewer", "inbox"] { expect send(program, "AUTH {token_of("bo")}") == "OK" }
+    own = id_in(send("ann", "REGISTER take/scan"))
+    handoff = id_in(send("ann", "PASS take/scan bo"))
+    _ = id_in(send("bo", "REGISTER take/frame"))
+    last = id_in(send("bo", "REGISTER take/scene"))
+    replies = race([
+      ("bo", "WRAP take/ {last}"),
+      ("ann", "WRAP take/ {own}"),
+      ("inbox", "CONFIRM {handoff}"),
+      ("viewer", "HOLD take/frame"),
+    ])
+    expect replies[..3] == ["OK 2", "OK 1", "OK"]
+    expect listing("REFERENCES bo")
+      == ["hold {handoff} bo take/scan", "hold {id_in(replies[3])} bo take/frame"]
+  })
+}
+
 test "requests that race with a retirement leave the retired workstation nothing" {
   with_server(() => {
     _ = id_in(send("ann", "REGISTER frame"))
@@ -255,6 +274,7 @@ test "every kind of change survives a power cut" {
     }
 
     send_and_cut_power("bo", "HOLD scene")
+    send_and_cut_power("bo", "WRAP take/ {id_in(send_and_cut_power("bo", "REGISTER take/frame"))}")
     send_and_cut_power("ann", "RELEASE {scan}")
     send_and_cut_power("ann", "UNLINK scene scan {link}")
     for order in ["RETIRE bo", "CONDEMN scan", "FORGET scan", "RETIRE ann", "SWEEP /"] {
@@ -356,6 +376,38 @@ test "whatever fails, a group is condemned whole or not at all" {
     listings = [send("reader", "CONDEMNED"), send("reader", "UNUSED")]
     expect listings == [both, "OK 0"]
       or (listings == ["OK 0", both] and not reply.starts_with("OK"))
+  })
+}
+
+test "whatever fails, a folder is wrapped whole or not at all" {
+  with_server(() => {
+    _ = id_in(send("ann", "REGISTER take/1"))
+    last = id_in(send("ann", "REGISTER take/2"))
+    reply = simulate(() => send("ann", "WRAP take/ {last}"))
+
+    power_loss()
+    start([])
+    expect send("reader", "AUTH {token_of("operator")}") == "OK"
+    unused = send("reader", "UNUSED")
+    expect (unused == "OK 2\ntake/1\ntake/2" and reply != "ERR unsaved")
+      or (unused == "OK 0" and not reply.starts_with("OK"))
+  })
+}
+
+test "a WRAP from before a power cut can't cancel a handoff that was confirmed after its hold" {
+  with_server(() => {
+    _ = id_in(send("ann", "REGISTER frame"))
+    handoffs = List.filled_by(2, _ => id_in(send("ann", "PASS frame bo")))
+    last = id_in(send("bo", "HOLD frame"))
+    for id in handoffs {
+      expect send("bo", "CONFIRM {id}") == "OK"
+      power_loss()
+      move_clock(-1h)
+      restart()
+    }
+
+    expect send("bo", "WRAP / {last}") == "OK 1"
+    expect listing("REFERENCES bo") == handoffs.map(id => "hold {id} bo frame")
   })
 }
 
@@ -765,5 +817,62 @@ test "a studio sees where its space goes and clears it, through a crash and a re
       "ep10/ 0 0 50000 0",
       "sets/ 0 0 600000 0",
     ]
+  })
+}
+
+test "a studio wraps its finished takes, through a crash and a restore" {
+  names: [Str] = ["ann", "di", "operator"]
+  with_callers(names, () => {
+    still = id_in(send("ann", "REGISTER c.exr"))
+    for asset in ["ep1/sh2/1.exr", "ep1/sh1/1.exr"] { _ = id_in(send("di", "REGISTER {asset}")) }
+
+    // Ann shoots two takes, and passes the first to Di.
+    _ = id_in(send("ann", "REGISTER ep2/sh1/take"))
+    for (asset, bytes) in [("ep2/sh1/1.exr", 20), ("ep2/sh1/raw/1.cr3", 300)] {
+      _ = id_in(send("ann", "REGISTER {asset}"))
+      expect send("ann", "SIZE {asset} {bytes}") == "OK"
+    }
+
+    next_take = id_in(send("ann", "REGISTER ep2/sh10/1.exr"))
+    _ = id_in(send("ann", "LINK ep2/sh1/take ep2/sh1/1.exr"))
+    last = id_in(send("ann", "HOLD ep2/sh1/1.exr"))
+    handoff = id_in(send("ann", "PASS ep2/sh1/take di"))
+    expect send("operator", "WRAP ep2/sh1/ {last}") == "ERR forbidden"
+    expect send("ann", "WRAP ep2/sh1 {last}") == "ERR invalid"
+    expect send("ann", "WRAP ep2/sh10/ {last}") == "ERR stale"
+    expect send("di", "WRAP ep2/sh1/ {last}") == "ERR stale"
+    expect send("di", "WRAP ep2/sh1/ {handoff}") == "ERR unconfirmed"
+    expect listing("UNUSED") == []
+
+    // She wraps the first, whose handoff keeps all but the raw frame.
+    expect send("ann", "WRAP ep2/sh1/ {last}") == "OK 4"
+    expect listing("REFERENCES ann") == [
+      "hold {still} ann c.exr",
+      "hold {next_take} ann ep2/sh10/1.exr",
+      "handoff {handoff} ann di ep2/sh1/take",
+    ]
+    expect listing("UNUSED") == ["ep2/sh1/raw/1.cr3"]
+    expect listing("SPACE ep2/sh1/") == ["ep2/sh1/ 20 300 0 1", "ep2/sh1/raw/ 0 300 0 0"]
+
+    kill()
+    restart(names)
+    for verb in ["WRAP ep2/sh1/", "RELEASE"] { expect send("ann", "{verb} {last}") == "ERR stale" }
+    expect listing("UNUSED") == ["ep2/sh1/raw/1.cr3"]
+
+    // Di wraps the episode while the second take is on its way to her.
+    on_its_way = id_in(send("ann", "PASS ep2/sh10/1.exr di"))
+    expect send("di", "CONFIRM {handoff}") == "OK"
+    expect send("di", "WRAP ep2/ {id_in(send("di", "REGISTER ep2/sh1/comp.exr"))}") == "OK 2"
+    expect listing("UNUSED")
+      == ["ep2/sh1/1.exr", "ep2/sh1/comp.exr", "ep2/sh1/raw/1.cr3", "ep2/sh1/take"]
+    expect send("di", "CONFIRM {on_its_way}") == "OK"
+
+    // WRAP works during a recovery, and doesn't end it.
+    restart(names, is_restored: true)
+    expect send("di", "WRAP / {id_in(send("di", "HOLD c.exr"))}") == "OK 4"
+    expect statuses() == ["ann recovering 2", "di recovering 0"]
+    for name in ["ann", "di"] { expect send(name, "READY") == "OK" }
+    expect listing("UNUSED ep1/") == ["ep1/sh1/1.exr", "ep1/sh2/1.exr"]
+    expect listing("KEEPS") == ["ann 2 0", "di 0 0"]
   })
 }
