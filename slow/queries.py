@@ -1,5 +1,5 @@
 #!/usr/bin/env python3
-"""Checks that the queries answer within a minute, with 50 workstations all at their quota.
+"""Checks that the queries and WRAP answer within a minute, with 50 workstations all at their quota.
 
 Usage: slow/queries.py PROGRAM PORT
 """
@@ -39,6 +39,11 @@ def time_queries():
         assert time.monotonic() - began < 60
 
 
+def time_wrap():
+    ids = [line.split()[1] for line in load.send("camera-0", "REFERENCES camera-0")[1:]]
+    load.wrap_full_quota("camera-0", max(ids))
+
+
 with tempfile.TemporaryDirectory() as folder:
     os.chdir(folder)
     load.write_tokens(load.CAMERAS)
@@ -46,3 +51,4 @@ with tempfile.TemporaryDirectory() as folder:
         load.shoot()
         hold_up_to_quotas()
         time_queries()
+        time_wrap()

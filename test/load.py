@@ -82,6 +82,13 @@ def expect_listing(request, lines):
     assert reply == [f"OK {len(lines)}", *lines], reply[:2]
 
 
+def wrap_full_quota(caller, last_hold):
+    began = time.monotonic()
+    with step(f"wrap {MAX_REFERENCES} holds"):
+        assert send(caller, f"WRAP frames/ {last_hold}") == [f"OK {MAX_REFERENCES}"]
+    assert time.monotonic() - began < 60
+
+
 @contextmanager
 def running_server(*options):
     flags = ["--listen", f"127.0.0.1:{PORT}", "--data", "data", "--tokens", "tokens", *options]
@@ -123,6 +130,7 @@ def shoot():
 
 
 def reach_quotas():
+    """Returns the id of the hoarder's last hold."""
     hoarders = ["hoarder"] * 50
     with step("reach the quotas"):
         create_all("hoarder", [f"HOLD {FRAMES[0]}"])
@@ -138,6 +146,7 @@ def reach_quotas():
         assert send("hoarder", f"CONFIRM {handoff}") == ["OK"]
         assert send("hoarder", f"HOLD {FRAMES[0]}") == ["ERR quota"]
         assert len(send("operator", "REFERENCES hoarder")) == 1 + MAX_REFERENCES + MAX_HANDOFFS
+    return handoff
 
 
 def recover():
@@ -199,7 +208,7 @@ def main():
     write_tokens([*CAMERAS, "editor", "hoarder"])
     with running_server():  # This one ends by being killed.
         shoot()
-        reach_quotas()
+        last_hoarded = reach_quotas()
         [last_reference] = create_all("editor", [f"HOLD {FRAMES[0]}"])
 
     shutil.copytree("data", "backup")
@@ -215,6 +224,7 @@ def main():
     shutil.rmtree("data")
     os.rename("backup", "data")
     with running_server():
+        wrap_full_quota("hoarder", last_hoarded)
         sweep()
 
 
