@@ -1,6 +1,5 @@
 // A workstation's commands. Each edits a draft of the State, which is discarded if it's rejected.
 import ./assets
-import ./folders
 import ./ids
 import ./links
 import ./names { AssetName, Id, WorkstationName }
@@ -20,7 +19,8 @@ pub fn run(
   quotas: Quotas,
 ) -> Text {
   // **Late releases.** Whatever a workstation sends, and whenever it arrives, the only reference
-  // that it can end or change is its own one with the very id that it gives.
+  // that it can end or change is its own one with the very id that it gives, or for WRAP, one of
+  // its holds in the folder that was taken no later than that.
   claim every key: ReferenceKey {
     if (old state).references.row(key) is some(reference) {
       state.references.row(key) == reference
@@ -30,7 +30,11 @@ pub fn run(
             == Reference { ..reference, status: :held, confirmed_at: new_id })
         or (key.0 == caller and command == :release(key.1) and reference.status is :held)
         or (key.0 == caller and command == :decline(key.1) and reference.status is not :held)
+        or (command is :wrap(folder, id)
+          and references.is_wrapped(old state, caller, folder, id, key))
     }
+  } by {
+    cases command
   }
 
   // In the same way, a link ends only by an UNLINK with its latest id, from a holder of its source.
@@ -60,12 +64,16 @@ pub fn run(
     every name: WorkstationName {
       is_within(quotas.references_each, references_of(old state, name), references_of(state, name))
     }
+  } by {
+    cases command
   }
 
   claim if succeeds {
     every name: WorkstationName {
       is_within(quotas.handoffs_each, handoffs_from(old state, name), handoffs_from(state, name))
     }
+  } by {
+    cases command
   }
 
   // An accepted command does just what it says, and its reply has the id of what it made.
@@ -87,8 +95,17 @@ pub fn run(
     }
   }
 
-  claim if succeeds {
+  claim if succeeds and command is not :wrap(_, _) {
     result == if creates(command) { "OK {new_id}" } else { "OK" }
+  }
+
+  // **WRAP's count is the number of references that ended,** and a rejected one ends none.
+  claim if command is :wrap(_, _) {
+    if succeeds {
+      result == "OK {(old state).references.size() - state.references.size()}"
+    } else {
+      identical(state.references, (old state).references)
+    }
   }
 
   // No command condemns an asset or brings one back, retires a workstation, or speaks for another.
@@ -179,9 +196,7 @@ spec fn is_valid(state: State, caller: WorkstationName, command: Command, quotas
       and can_hold_more
     :hold(asset) => assets.is_present(state, asset) and can_hold_more
     :release(id) => state.references.row((caller, id))?.status == :held
-    :wrap(folder, id) => state.references.row((caller, id)) is some(last)
-      and last.status is :held
-      and folders.contains(folder, last.asset)
+    :wrap(folder, id) => references.is_hold_in(state, (caller, id), folder)
     :pass(asset, recipient) => assets.is_present(state, asset)
       and references.holds(state, caller, asset)
       and can_act(state, recipient)
@@ -253,6 +268,7 @@ spec fn reference_after(
         confirmed_at: new_id,
       }
     :release(id) | :decline(id) if key == (caller, id) => none
+    :wrap(folder, id) if references.is_wrapped(before, caller, folder, id, key) => none
     else => before.references.row(key)
   }
 }

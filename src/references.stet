@@ -4,7 +4,7 @@ import ./folders
 import ./names { AssetName, Folder, Id, WorkstationName }
 import ./quotas { Quotas }
 import ./rejection { Rejection }
-import ./state { Reference, State }
+import ./state { Reference, ReferenceKey, State }
 import ./workstations
 
 // Each call adds a separate reference, so two programs on one workstation can't cancel each
@@ -29,12 +29,42 @@ pub fn release(edit state: State, caller: WorkstationName, id: Id) {
 // Ends this hold and the caller's earlier ones in the folder, and returns how many that was. Later
 // ones stay, since the request may have been sent before they were taken.
 pub fn wrap(edit state: State, caller: WorkstationName, folder: Folder, id: Id) -> Size {
+  claim succeeds == is_hold_in(old state, (caller, id), folder)
+  claim if succeeds {
+    every key: ReferenceKey {
+      state.references.row(key)
+        == if is_wrapped(old state, caller, folder, id, key) {
+          none
+        } else {
+          (old state).references.row(key)
+        }
+    }
+  }
+
+  claim if succeeds {
+    result == (old state).references.size() - state.references.size()
+  }
+
+  claim no_count_rises(old state, state)
+
   last = find_hold(state, caller, id)
   if not folders.contains(folder, last.asset) { fail Rejection.stale }
 
   finished_at = last.taken_at(id)
+  own = state.references.keys_in(:under(caller))
   var ended = 0
-  for key in state.references.keys_in(:under(caller)) {
+  for done, key in own {
+    invariant ended == (old state).references.size() - state.references.size()
+    invariant no_count_rises(old state, state)
+    invariant every other: ReferenceKey {
+      state.references.row(other)
+        == if own[..done].has(other) and is_wrapped(old state, caller, folder, id, other) {
+          none
+        } else {
+          (old state).references.row(other)
+        }
+    }
+
     reference = state.references.get(key) else panic("each key is listed once")
     if reference.status is :held
         and folders.contains(folder, reference.asset)
@@ -45,6 +75,35 @@ pub fn wrap(edit state: State, caller: WorkstationName, folder: Folder, id: Id) 
   }
 
   ended
+}
+
+pub spec fn is_hold_in(state: State, key: ReferenceKey, folder: Folder) -> Bool {
+  reference = state.references.row(key) else return false
+  reference.status is :held and folders.contains(folder, reference.asset)
+}
+
+// The reference under `key` is one of the holds that this WRAP lets go of.
+pub spec fn is_wrapped(
+  state: State,
+  caller: WorkstationName,
+  folder: Folder,
+  id: Id,
+  key: ReferenceKey,
+) -> Bool {
+  last = state.references.row((caller, id)) else return false
+  reference = state.references.row(key) else return false
+  key.0 == caller
+    and is_hold_in(state, key, folder)
+    and reference.taken_at(key.1) <= last.taken_at(id)
+}
+
+// These are the counts that have quotas.
+spec fn no_count_rises(before: State, after: State) -> Bool {
+  every name: WorkstationName {
+    after.references.count_in(:under(name)) <= before.references.count_in(:under(name))
+      and after.references.rows_with(it => it.sender, name).size()
+        <= before.references.rows_with(it => it.sender, name).size()
+  }
 }
 
 pub spec fn holds(state: State, holder: WorkstationName, asset: AssetName) -> Bool {
