@@ -1,6 +1,7 @@
 // The stored data, and the rules that every change to it has to follow.
 import server/saved_state
 import server/store
+import ./hold_order
 import ./ids
 import ./names { AssetName, FileSize, Id, WorkstationName }
 import ./workstations { Workstation }
@@ -130,6 +131,7 @@ pub State is saved_state.Stored {
     if not tx.skips_proof {
       proved require if before.is_intact() { after.is_intact() }
       proved require ids.only_rise(before, after)
+      proved require hold_order.is_kept(before, after)
       proved require only_holders_unlink(before, after, tx.now)
       proved require if before.is_intact() { none_is_reprieved(before, after) }
       proved require none_is_condemned_in_recovery(before, after)
