@@ -52,6 +52,8 @@ pub fn run(
   claim if succeeds { is_valid(old state, caller, command, quotas) }
   claim if is_valid(old state, caller, command, quotas) {
     succeeds or (fails :not_held and needs_hold(command))
+  } by {
+    cases command
   }
 
   // **No series of commands can go over a quota,** whether it's the caller's or a colleague's.
