@@ -42,6 +42,7 @@ A request is one line of words, and the first has to be `AUTH token`. Here Ann p
 | `REGISTER asset` | add an asset, and hold it. Send this before writing the file | `OK id` |
 | `HOLD asset` | take a new reference | `OK id` |
 | `RELEASE id` | let go of that reference | `OK` |
+| `WRAP folder id` | let go of that hold, which is the last that it took in the folder, and of all its earlier ones there | `OK count` |
 | `PASS asset colleague` | announce a handoff of an asset that it holds. Then give the colleague the id | `OK id` |
 | `CONFIRM id` | receive a handoff, which becomes its reference with the same id | `OK` |
 | `DECLINE id` | refuse a handoff | `OK` |
@@ -81,6 +82,18 @@ A listing is `OK n` and then n lines. Those of `UNUSED`, `CONDEMNED`, `SWEEP`, `
 
 A rejected request changes nothing, but after `ERR uncertain` or no reply, it may have been saved. If the connection was lost, it may even be saved a little later. Sending `HOLD` or `PASS` again then makes a second reference, so look in `REFERENCES` first.
 
+## Finishing a folder
+To let go of a take, a workstation only needs the id of the last hold that it took there. The count is of holds, so Ann's two on the first frame count twice.
+
+    ann>      REGISTER ep2/sh1/1.exr          OK b1
+    ann>      REGISTER ep2/sh1/raw/1.cr3      OK b2
+    ann>      HOLD ep2/sh1/1.exr              OK b3
+    ann>      WRAP ep2/sh1/ b3                OK 3
+
+`WRAP` covers the whole workstation's holds, whichever of its programs took them. It leaves unfinished handoffs, links and sizes. Its id is rejected as in `RELEASE`, or with `ERR stale` if that hold is outside the folder.
+
+**A hold that was taken after `id` stays,** so a `WRAP` that arrives late can't cancel newer work. A handoff is taken at its first `CONFIRM`, so the last hold needn't have the newest id. If you aren't sure which was last, `HOLD` any asset in the folder, and give that id.
+
 ## Clearing up
 Here a take has been rejected, but an unused promo outside the episode links to its second frame. The promo could still be picked up, so the sweep leaves that frame.
 
@@ -115,7 +128,7 @@ While any is recovering, `UNUSED`, `CONDEMNED`, `SPACE`, `KEEPS`, `CONDEMN`, `SW
 6. When none is recovering, start removing files again, from a new listing.
 
 **A workstation:**
-1. Read its `REFERENCES`. Ids from after the backup are gone, and ones that it has released since are back.
+1. Read its `REFERENCES`. Ids from after the backup are gone, and ones that it has released since are back. So don't repeat a `WRAP` from before the restore.
 2. `HOLD` each asset that it uses and doesn't hold there. After `ERR missing`, `REGISTER` it. After `ERR condemned`, have the operator `FORGET` the name, and then `REGISTER` it.
 3. `PASS` again each unfinished handoff that it sent and that's missing, and give the colleague the new id. If it has let go of the asset, it takes a hold as in step 2 first. `CONFIRM` or `DECLINE` again the handoffs to it that came back unfinished, and `HOLD` an asset whose sender has been retired and can't pass it again.
 4. Check the `LINKS` of all those assets against their files, and `LINK` what's missing. Do the same for the assets that they use, all the way down, whoever first linked them. For that it has to hold each source, and each target has to be registered, as in step 2.
@@ -128,14 +141,14 @@ While any is recovering, `UNUSED`, `CONDEMNED`, `SPACE`, `KEEPS`, `CONDEMN`, `SW
 - It takes each `READY` on trust. What nobody declared can be deleted, and an unused asset may lack links that were made since the backup.
 - It can't know which files were removed since the backup. Their names may be back in the catalog, where they can be held, or in `CONDEMNED`. Files that were registered since, and that nobody declares, aren't tracked at all.
 
-A release from before `--restored` won't open data in which a workstation has been recovering. Going back to a release from before `SIZE` takes a backup from before the upgrade.
+A release from before `--restored` won't open data in which a workstation has been recovering. Going back to a release from before `SIZE` or `WRAP` takes a backup from before the upgrade.
 
 ## Limits
 An asset's name is a relative path of up to 255 printable ASCII characters, with no spaces or backslashes, and no part that's empty, `.` or `..`. A workstation's has up to 64 of `a-z 0-9 - _ .`. The quotas are a million assets and two million links, and for each workstation, 250,000 references, including the handoffs to it, and 10,000 unfinished handoffs that it sent. Condemned assets have no quota, and take up memory until they're forgotten.
 
 With a million assets of the longest names, two million links and 1.25 million references, `WHY` took 8 seconds and a restart 13. The worst case that we know is to condemn all million assets as one group, which holds up other callers' changes for a minute and a half. That run needed 12 GB of memory, and `slow/largest.sh tmp/main 7400` repeats it. A change that takes over about two minutes gets `ERR unsaved`. We've seen that happen to this group on a slower machine, where it has to be split with `UNLINK` first. `SWEEP` has the same limit, and took 47 seconds for half a million such assets. So sweep a very large folder's subfolders first.
 
-With that catalog and 50 workstations all at their quota, which is 12.5 million references, `UNUSED`, `SPACE` and `KEEPS` each took 20 to 36 seconds, asked one at a time. `slow/queries.py tmp/main 7400` repeats that.
+With that catalog and 50 workstations all at their quota, which is 12.5 million references, `UNUSED`, `SPACE` and `KEEPS` each took 20 to 36 seconds, asked one at a time. A `WRAP` of 250,000 holds took 7 seconds, during which other changes wait. `slow/queries.py tmp/main 7400` repeats that. Even for a small folder, `WRAP` reads all of its caller's references, which took a tenth of a second at the quota.
 
 ## What's proved
 The proofs assume that the store works as it says. They're about requests that finish, and don't rule out a panic, which saves nothing.
@@ -144,6 +157,7 @@ The proofs assume that the store works as it says. They're about requests that f
 - A reference ends or changes only at a moment when its own workstation is heard from, or once that's retired. The limits in package.stet let only a command count as being heard from, and only an order retire it.
 - A link ends only when a workstation that holds its source is heard from, or when the source leaves the catalog.
 - No two changes give the same id, even if its reference has ended in between (ids.stet). This rests on the check below.
+- A hold's place in the order that holds were taken never changes. So however late a `WRAP` arrives, it ends no hold that was taken or confirmed after the one that it names (hold_order.stet). This leaves out the order among holds from before the upgrade to `WRAP`, which go by their ids.
 - No reference or link involves an asset that's condemned or forgotten, and a condemned asset can't go straight back into the catalog.
 - While a workstation is recovering, no asset is condemned or leaves the catalog. It stops recovering only at a moment when it's heard from, or once it's retired.
 
@@ -152,7 +166,8 @@ The proofs assume that the store works as it says. They're about requests that f
 - No start changes a reference, a link or an asset.
 
 **Of commands and orders** (commands.stet, orders.stet):
-- A workstation can end or confirm only its own reference, with the very id that it gives. It can end a link only by its latest id.
+- A workstation can end or confirm only its own references, and apart from `WRAP`, only the one with the very id that it gives. It can end a link only by its latest id.
+- `WRAP` ends just its caller's holds in the folder, up to the one that it names. Its count is the number that ended, and a rejected one ends none.
 - An accepted command does just what the table above says to references, links, assets and sizes. `REGISTER`, `HOLD`, `PASS` and `LINK` leave what they made under the id in their reply.
 - A command is accepted only if it's valid, within the quotas and from a workstation that isn't retired. Such a command is never refused, provided that the caller's hold is found for `PASS`, `LINK`, `UNLINK` and `SIZE`. Finding it is only tested.
 - No command takes a count over its quota, whether it's the caller's or a colleague's.
