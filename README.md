@@ -157,7 +157,7 @@ The proofs assume that the store works as it says. They're about requests that f
 - A reference ends or changes only at a moment when its own workstation is heard from, or once that's retired. The limits in package.stet let only a command count as being heard from, and only an order retire it.
 - A link ends only when a workstation that holds its source is heard from, or when the source leaves the catalog.
 - No two changes give the same id, even if its reference has ended in between (ids.stet). This rests on the check below.
-- A hold's place in the order that holds were taken never changes. So however late a `WRAP` arrives, it ends no hold that was taken or confirmed after the one that it names (hold_order.stet). This leaves out the order among holds from before the upgrade to `WRAP`, which go by their ids.
+- A hold's place in the order that holds were taken never changes. So however late a `WRAP` arrives, it ends no hold that was taken or confirmed after the one that it names (hold_order.stet). This leaves out a `WRAP` that names a hold from a release without `WRAP`. Those holds go by their ids, even if they came by a handoff.
 - No reference or link involves an asset that's condemned or forgotten, and a condemned asset can't go straight back into the catalog.
 - While a workstation is recovering, no asset is condemned or leaves the catalog. It stops recovering only at a moment when it's heard from, or once it's retired.
 
