@@ -151,13 +151,15 @@ With a million assets of the longest names, two million links and 1.25 million r
 With that catalog and 50 workstations all at their quota, which is 12.5 million references, `UNUSED`, `SPACE` and `KEEPS` each took 20 to 36 seconds, asked one at a time. A `WRAP` of 250,000 holds took 7 seconds, during which other changes wait. `slow/queries.py tmp/main 7400` repeats that. Even for a small folder, `WRAP` reads all of its caller's references, which took a tenth of a second at the quota.
 
 ## What's proved
-The proofs assume that the store works as it says. They're about requests that finish, and don't rule out a panic, which saves nothing.
+The proofs assume that the store works as it says, and they all leave out two things:
+- **Failures.** "Accepted", "refused" and "rejected" below are what the rules decide. An accepted change can still get `ERR unsaved`, or `ERR uncertain`, after which it may have been saved. Any request can also panic or run out of memory, and get no reply.
+- **What a restore undoes.** The proofs go by the data that the server has. A backup brings back ids that had ended, so a `RELEASE`, `UNLINK` or `WRAP` from before the restore can end a hold or link that newer work depends on.
 
 **Of every change,** including the one at startup and any that's added later (state.stet):
 - A reference ends or changes only at a moment when its own workstation is heard from, or once that's retired. The limits in package.stet let only a command count as being heard from, and only an order retire it.
 - A link ends only when a workstation that holds its source is heard from, or when the source leaves the catalog.
 - No two changes give the same id, even if its reference has ended in between (ids.stet). This rests on the check below.
-- A hold's place in the order that holds were taken never changes. So however late a `WRAP` arrives, it ends no hold that was taken or confirmed after the one that it names (hold_order.stet). This leaves out a `WRAP` that names a hold from a release without `WRAP`. Those holds go by their ids, even if they came by a handoff.
+- However late a `WRAP` arrives, it ends no hold that the server granted or confirmed after the one that it names (hold_order.stet). That's proved only if the named hold was taken since the server was upgraded to have `WRAP`. A handoff that was confirmed before the upgrade counts from its `PASS`.
 - No reference or link involves an asset that's condemned or forgotten, and a condemned asset can't go straight back into the catalog.
 - While a workstation is recovering, no asset is condemned or leaves the catalog. It stops recovering only at a moment when it's heard from, or once it's retired.
 
@@ -181,7 +183,7 @@ The proofs assume that the store works as it says. They're about requests that f
 - While a workstation is recovering, `UNUSED`, `CONDEMNED`, `SPACE` and `KEEPS` are refused, and `WHY` answers just when it has a chain to show. At other times, unless the server is busy, they all answer, provided that the workstation given to `KEEPS` is known and the asset given to `WHY` is in the catalog.
 - `UNUSED` has no line for an asset that a workstation or an unfinished handoff can reach. It has one for all the rest of the folder's part of the catalog, including groups that refer only to each other, and for nothing else.
 - `CONDEMNED` lists just the folder's condemned assets.
-- `KEEPS workstation` lists just the assets that it reaches and no other workstation does, in order and with their sizes.
+- `KEEPS workstation` lists just the assets that it reaches and no other workstation does, in order and with their sizes. An unfinished handoff counts as its recipient's.
 - Each line of `SPACE`, and of `KEEPS` alone, has the exact totals for the folder or workstation that it names, with each asset counted once.
 - `WHY` shows a chain that's really there, with its real ids, or else a group that nobody can reach. That an id has no line break in it rests on the store.
 
@@ -201,5 +203,5 @@ That a retirement is never undone is checked on every change. So are the rules o
 - Which folders get a line in `SPACE` and which workstations in `KEEPS` alone, and the order of every listing but `KEEPS workstation`.
 - That a chain is a shortest one, and that the group which `WHY` shows is the one that `CONDEMN` would take.
 - That answered changes survive races, crashes and a failing disk, and that a reply doesn't wait for the request after it.
-- That the steps of a restore bring back all that's in use. The proofs only go by the references and links that the server has.
+- That the steps of a restore bring back all that's in use.
 - The server at full size. The tests reach small versions of all four quotas, and test/load.py reaches the real ones on references and handoffs. Only the scripts in slow/ have a million assets and two million links.
