@@ -876,3 +876,104 @@ test "a studio wraps its finished takes, through a crash and a restore" {
     expect listing("KEEPS") == ["ann 2 0", "di 0 0"]
   })
 }
+
+// ## Ids after a restore
+
+const ann_and_di: [Str] = ["ann", "di", "operator"]
+
+fn restore(backup: Backup) {
+  put_back(backup)
+  restart(ann_and_di, is_restored: true)
+}
+
+fn both_send_ready() {
+  for name in ["ann", "di"] { expect send(name, "READY") == "OK" }
+}
+
+// Expects a listing of just this line, which has ID in place of its id, and returns that id.
+fn listed_id(query: Str, line: Str) -> Text {
+  lines = listing(query)
+  id = lines[0].words().list()[1]
+  expect lines == [line.replace("ID", id)]
+  id
+}
+
+test "a release from before a restore is stale, even if the same backup is restored twice" {
+  clock_error = each(0h, 24h)  // A clock that's behind the backup's ids can't tell restores apart.
+  with_callers(ann_and_di, () => {
+    move_clock(clock_error)
+    hold = id_in(send("ann", "REGISTER f/1"))
+    _ = id_in(send("ann", "REGISTER g/scene"))
+    register_unused("g/1")
+    link = id_in(send("ann", "LINK g/scene g/1"))
+    move_clock(-clock_error)
+    backup = back_up(ann_and_di)
+    for request in ["HOLD f/1", "LINK g/scene g/1"] { _ = id_in(send("ann", request)) }
+
+    var holds: List<Text> = [hold], links: List<Text> = [link]
+    for _ in 0..2 {
+      restore(backup)
+      both_send_ready()
+      for id in holds {
+        for verb in ["RELEASE", "WRAP f/"] { expect send("ann", "{verb} {id}") == "ERR stale" }
+      }
+
+      for id in links { expect send("ann", "UNLINK g/scene g/1 {id}") == "ERR stale" }
+      for folder in ["f/", "g/"] { expect listing("SWEEP {folder}") == [] }
+      holds.push(listed_id("WHY f/1", "hold ID ann f/1"))
+      links.push(listed_id("LINKS g/scene", "link ID g/scene g/1"))
+    }
+
+    // An ordinary start changes no id.
+    kill()
+    restart(ann_and_di)
+    expect Set.of(holds + links).size == 6
+    expect send("ann", "RELEASE {holds[1]}") == "ERR stale"
+    expect send("ann", "RELEASE {holds[2]}") == "OK"
+    expect send("ann", "UNLINK g/scene g/1 {links[2]}") == "OK"
+    for folder in ["f/", "g/"] { expect listing("SWEEP {folder}") == ["{folder}1"] }
+  })
+}
+
+test "a handoff that a restore brings back is finished only by its new id" {
+  with_callers(ann_and_di, () => {
+    own = id_in(send("ann", "REGISTER t/take"))
+    earlier = id_in(send("ann", "PASS t/take di"))
+    expect send("ann", "RELEASE {own}") == "OK"
+    backup = back_up(ann_and_di)
+    expect send("di", "CONFIRM {earlier}") == "OK"
+    expect send("di", "WRAP t/ {earlier}") == "OK 1"
+    _ = id_in(send("di", "REGISTER t/new"))
+
+    restore(backup)
+    _ = id_in(send("di", "REGISTER t/new"))
+    for verb in ["CONFIRM", "DECLINE"] { expect send("di", "{verb} {earlier}") == "ERR stale" }
+    renewed = listed_id("REFERENCES ann", "handoff ID ann di t/take")
+    expect listing("REFERENCES di").has("handoff {renewed} ann di t/take")
+    expect send("di", "CONFIRM {renewed}") == "OK"
+    both_send_ready()
+    expect send("di", "WRAP t/ {earlier}") == "ERR stale"
+    expect listing("UNUSED t/") == []
+    expect send("di", "RELEASE {renewed}") == "OK"
+    expect listing("UNUSED t/") == ["t/take"]
+  })
+}
+
+test "holds keep their order for WRAP through a restore" {
+  with_callers(ann_and_di, () => {
+    own = id_in(send("ann", "REGISTER w/1"))
+    handoff = id_in(send("ann", "PASS w/1 di"))
+    expect send("ann", "RELEASE {own}") == "OK"
+    for request in ["REGISTER w/2", "CONFIRM {handoff}", "REGISTER w/3"] {
+      expect send("di", request).starts_with("OK")
+    }
+
+    restart(ann_and_di, is_restored: true)
+    _ = id_in(send("di", "REGISTER w/4"))
+    both_send_ready()
+    renewed = listed_id("WHY w/1", "hold ID di w/1")
+    expect renewed != handoff
+    expect send("di", "WRAP w/ {renewed}") == "OK 2"
+    expect listing("UNUSED w/") == ["w/1", "w/2"]
+  })
+}
