@@ -27,6 +27,7 @@ data Model {
   recovering: Set<Text> = Set(),
   roots: List<Root> = [],  // The holds are in the order that they were taken.
   edges: List<Edge> = [],
+  given_ids: Set<Text> = Set(),
 }
 
 fn Model.holds(self, caller: Str, asset: Str) -> Bool {
@@ -131,10 +132,30 @@ fn Model.condemn(edit self, group: Set<Text>) {
   @edges.retain(edge => not group.has(edge.source))
 }
 
-fn Model.restore(edit self) {
+// Returns the words of each line in the server's listings of references and links.
+fn Model.listed(self, edit studio: Studio) -> List<List<Text>> {
+  var lines = List<Text>()
+  for name in stations { lines.append(studio.list("REFERENCES {name}")) }
+  for asset in @assets { lines.append(studio.list("LINKS {asset}")) }
+  lines.map(line => line.words().map(word => "{word}"))
+}
+
+// Starts both with --restored, and expects each reference and link to get an id that's new.
+fn Model.restore(edit self, edit studio: Studio) {
   for name in stations {
     if not @retired.has(name) { @recovering.add(name) }
   }
+
+  before = @listed(edit studio)
+  studio.restore()
+  var new_ids = Map<Text, Text>()
+  for i, words in @listed(edit studio) { new_ids[before[i][1]] = words[1] }
+  for _, id in new_ids { expect @given_ids.add(id) }
+  for edit root in @roots {
+    root.id = new_ids.get(root.id) else panic("a reference has gone")
+  }
+
+  for edit edge in @edges { edge.id = new_ids.get(edge.id) else panic("a link has gone") }
 }
 
 fn Model.status(self, name: Str) -> Str {
@@ -287,6 +308,7 @@ fn Model.send(edit self, edit studio: Studio, caller: Str, line: Str) {
     @command(caller, line, reply.trim_prefix("OK "))
   }
 
+  @given_ids.extend(@roots.map(root => root.id) + @edges.map(edge => edge.id))
   expect reply.starts_with("OK") == is_accepted
   if is_accepted and line.starts_with("WRAP ") { expect reply == "OK {roots_before - @roots.size}" }
 }
@@ -294,11 +316,7 @@ fn Model.send(edit self, edit studio: Studio, caller: Str, line: Str) {
 test "the server agrees with a model, while requests are repeated late" (seed: u64) {
   var studio = Studio(), model = Model {}, rng = random.new(seed), history = List<(Text, Text)>()
   for _ in 0..100 {
-    if rng.below(100) == 0 {
-      studio.restore()
-      model.restore()
-    }
-
+    if rng.below(100) == 0 { model.restore(edit studio) }
     history.push(model.new_request(edit rng))
     (caller, line) =
       history[if rng.below(5) == 0 { rng.below(history.size) } else { history.size - 1 }]
@@ -308,7 +326,6 @@ test "the server agrees with a model, while requests are repeated late" (seed: u
 }
 
 // ## Restoring a backup
-// The model isn't restored, so it still knows what's really in use.
 
 fn Model.work(edit self, edit studio: Studio, edit rng: random.Rng) {
   for _ in 0..rng.below(100) {
@@ -316,6 +333,38 @@ fn Model.work(edit self, edit studio: Studio, edit rng: random.Rng) {
     @send(edit studio, caller, line)
   }
 }
+
+fn Model.expect_stale(self, edit studio: Studio, id: Str) {
+  for name in stations.filter(station => not @retired.has(station)) {
+    for verb in ["RELEASE", "WRAP /", "CONFIRM", "DECLINE"] {
+      expect studio.send(name, "{verb} {id}") == "ERR stale"
+    }
+
+    for edge in @edges.filter(link => @holds(name, link.source)) {
+      expect studio.send(name, "UNLINK {edge.source} {edge.target} {id}") == "ERR stale"
+    }
+  }
+}
+
+test "whichever backup is restored, all earlier ids are stale, and only ids change" (seed: u64) {
+  var studio = Studio(), model = Model {}, rng = random.new(seed), backups = List<(State, Model)>()
+  for _ in 0..3 {
+    model.work(edit studio, edit rng)
+    backups.push((copy studio.state, copy model))
+    model.work(edit studio, edit rng)
+
+    earlier_ids = copy model.given_ids
+    (backup, model_then) = backups[rng.below(backups.size)]
+    studio.state = copy backup
+    model = Model { ..model_then, given_ids: earlier_ids }
+    model.restore(edit studio)
+    for id in earlier_ids { model.expect_stale(edit studio, id) }
+    model.expect_same_answers(edit studio)
+  }
+}
+
+// ## The steps of a restore
+// The model isn't restored, so it still knows what's really in use.
 
 // Returns the id of a new hold, whatever the restored server believes about the name.
 fn hold_again(edit studio: Studio, name: Str, asset: Str) -> Text {
