@@ -1,8 +1,5 @@
 # Notes
 
-## Open questions
-- Should `WRAP` tell its caller when `id` wasn't its last hold in the folder? The ticket has it release "the rest", but a `WRAP` that arrives late would then break rule 2. So it leaves the holds that were taken after `id`, and just doesn't count them.
-
 ## Rules that must always hold
 1. An asset is never listed for deletion while a workstation or an unfinished handoff can reach it.
 2. A late release never cancels a newer reference. So no id is given twice, even after its reference has ended, and `WRAP` never ends a hold that was taken after the one that it names.
@@ -12,12 +9,13 @@
 6. Once an operator has been told to remove a file, nobody can start to depend on it.
 7. What the server has answered with OK survives a crash or a power cut.
 8. After a start with `--restored`, no reply offers an asset for deletion until every workstation that was then recovering has sent `READY` or been retired.
-9. Starting with `--restored` and sending `READY` never end or change a reference or a link.
+9. Sending `READY` never ends or changes a reference or a link. A start with `--restored` changes only their ids, and an ordinary start changes nothing about them.
 10. `SWEEP` never condemns an asset that's outside its folder, that's in use, or that an asset left in the catalog leads to. It condemns all the others.
 11. `KEEPS workstation` names exactly the assets that retiring it at that moment would add to `UNUSED`.
 12. A total counts each of its assets once, however many references or links reach it, and no size affects what can be deleted.
 13. `WRAP` ends only its caller's own holds, and only on assets in its folder.
 14. `WRAP`'s count is exactly the number of holds that it ended, and a rejected `WRAP` ends none.
+15. No request with an id from before a start with `--restored` ends or changes a reference or a link after it.
 
 After a restore, these rules go by the restored data and what's declared after it. No record is kept outside the data folder.
 

@@ -117,7 +117,9 @@ Remove just the files that `SWEEP` lists, and **never the folder itself.** If it
 ## Restoring a backup
 A backup is a copy of the data folder, taken while the server is stopped. It lacks all that was declared since, and the server can't tell. So the operator says so with `--restored`, and every workstation that isn't retired becomes *recovering*, whether it's in the tokens file, in the data or in both.
 
-While any is recovering, `UNUSED`, `CONDEMNED`, `SPACE`, `KEEPS`, `CONDEMN`, `SWEEP` and a `WHY` that would say `unused` get `ERR recovering`. All else works as usual. A workstation stops recovering only by its own `READY`, or by being retired. Time, a crash or an ordinary start doesn't end it.
+**Each start with `--restored` makes every earlier id stale,** even if the same backup is restored twice, so a request that was delayed can't end what the backup brought back. Every hold, handoff and link stays, and `REFERENCES`, `LINKS` and `WHY` show it under a new id. Holds keep their order for `WRAP`. An ordinary start changes no id.
+
+While any workstation is recovering, `UNUSED`, `CONDEMNED`, `SPACE`, `KEEPS`, `CONDEMN`, `SWEEP` and a `WHY` that would say `unused` get `ERR recovering`. All else works as usual. A workstation stops recovering only by its own `READY`, or by being retired. Time, a crash or an ordinary start doesn't end it.
 
 **The operator:**
 1. Stop the server. Stop the program that removes files too, and discard any listing that it has.
@@ -141,10 +143,10 @@ While any is recovering, `UNUSED`, `CONDEMNED`, `SPACE`, `KEEPS`, `CONDEMN`, `SW
 - It takes each `READY` on trust. What nobody declared can be deleted, and an unused asset may lack links that were made since the backup.
 - It can't know which files were removed since the backup. Their names may be back in the catalog, where they can be held, or in `CONDEMNED`. Files that were registered since, and that nobody declares, aren't tracked at all.
 
-A release from before `--restored` won't open data in which a workstation has been recovering. Going back to a release from before `SIZE` or `WRAP` takes a backup from before the upgrade.
+A release whose restores kept their ids won't open data that this one has started with `--restored`. Going back to a release from before `SIZE` or `WRAP` takes a backup from before the upgrade.
 
 ## Limits
-An asset's name is a relative path of up to 255 printable ASCII characters, with no spaces or backslashes, and no part that's empty, `.` or `..`. A workstation's has up to 64 of `a-z 0-9 - _ .`. The quotas are a million assets and two million links, and for each workstation, 250,000 references, including the handoffs to it, and 10,000 unfinished handoffs that it sent. Condemned assets have no quota, and take up memory until they're forgotten.
+An asset's name is a relative path of up to 255 printable ASCII characters, with no spaces or backslashes, and no part that's empty, `.` or `..`. A workstation's has up to 64 of `a-z 0-9 - _ .`. An id has 32 hex digits, or 64 once the server has been started with `--restored`. The quotas are a million assets and two million links, and for each workstation, 250,000 references, including the handoffs to it, and 10,000 unfinished handoffs that it sent. Condemned assets have no quota, and take up memory until they're forgotten.
 
 With a million assets of the longest names, two million links and 1.25 million references, `WHY` took 8 seconds and a restart 13. The worst case that we know is to condemn all million assets as one group, which holds up other callers' changes for a minute and a half. That run needed 12 GB of memory, and `slow/largest.sh tmp/main 7400` repeats it. A change that takes over about two minutes gets `ERR unsaved`. We've seen that happen to this group on a slower machine, where it has to be split with `UNLINK` first. `SWEEP` has the same limit, and took 47 seconds for half a million such assets. So sweep a very large folder's subfolders first.
 

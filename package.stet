@@ -11,7 +11,7 @@ limits src/main.stet
   // operator's order retires it.
   only src/commands may use src/workstations.hear_from, src/workstations.end_recovery
   only src/orders may use src/workstations.retire, src/deletion.stet
-  only src/main may use src/workstations.begin_recovery
+  only src/main may use src/workstations.begin_recovery, src/ids.renew_all
   only src/talk may use src/commands.run, src/orders.run
 
   // These would let a change return, and be answered with OK, without being saved.

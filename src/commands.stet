@@ -142,35 +142,35 @@ pub fn run(
     :register(asset) => {
       assets.register(edit state, asset, quotas)
       references.hold(edit state, caller, asset, new_id, quotas)
-      "OK {new_id}"
+      "OK {ids.show(state, new_id)}"
     }
     :hold(asset) => {
       references.hold(edit state, caller, asset, new_id, quotas)
-      "OK {new_id}"
+      "OK {ids.show(state, new_id)}"
     }
     :release(id) => {
-      references.release(edit state, caller, id)
+      references.release(edit state, caller, ids.resolve(state, id))
       "OK"
     }
     :wrap(folder, id) => {
-      ended = references.wrap(edit state, caller, folder, id)
+      ended = references.wrap(edit state, caller, folder, ids.resolve(state, id))
       "OK {ended}"
     }
     :pass(asset, recipient) => {
       references.pass(edit state, caller, asset, recipient, new_id, quotas)
-      "OK {new_id}"
+      "OK {ids.show(state, new_id)}"
     }
     :confirm(id) => {
-      references.confirm(edit state, caller, id, new_id)
+      references.confirm(edit state, caller, ids.resolve(state, id), new_id)
       "OK"
     }
     :decline(id) => {
-      references.decline(edit state, caller, id)
+      references.decline(edit state, caller, ids.resolve(state, id))
       "OK"
     }
     :link(source, target) => {
       links.link(edit state, caller, source, target, new_id, quotas)
-      "OK {new_id}"
+      "OK {ids.show(state, new_id)}"
     }
     :unlink(source, target, id) => {
       links.unlink(edit state, caller, source, target, id)

@@ -58,7 +58,7 @@ test "during a recovery, every CONDEMN that's well formed gets the same refusal"
 
   // WHY is only refused where it would have called the asset unused.
   expect studio.send("bo", "WHY frame") == "ERR recovering"
-  expect studio.list("WHY trailer") == ["hold {held} bo trailer"]
+  expect studio.list("WHY trailer") == ["hold {studio.state.id_prefix}{held} bo trailer"]
   expect studio.send("bo", "WHY scene") == "ERR condemned"
   expect studio.send("bo", "WHY unknown") == "ERR missing"
 }

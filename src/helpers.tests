@@ -1,5 +1,6 @@
 // Runs requests against a plain State, as talk.stet does against the stored one.
 import ./commands
+import ./ids
 import ./orders
 import ./protocol
 import ./queries
@@ -16,7 +17,11 @@ pub fn Studio.new(quotas: Quotas = Quotas {}) -> Studio {
 }
 
 // Does what a start with --restored does.
-pub fn Studio.restore(edit self) { workstations.begin_recovery(edit @state) }
+pub fn Studio.restore(edit self) {
+  @requests += 1
+  workstations.begin_recovery(edit @state)
+  ids.renew_all(edit @state, @requests.zero_pad(8))
+}
 
 // Returns the reply. A rejected request's draft is discarded.
 pub fn Studio.send(edit self, caller: Str, line: Str) -> Text {

@@ -1,5 +1,6 @@
 // The rule on late releases rests on no id being given twice, even after its reference has ended.
 import ./names { Id, WorkstationName }
+import ./rejection { Rejection }
 import ./state { LinkKey, State }
 
 // The store promises that each id sorts after the last. If one came round again, a late release
@@ -7,6 +8,25 @@ import ./state { LinkKey, State }
 pub fn use_up(edit state: State, id: Id) {
   if id <= state.last_id { panic("the store's ids have gone backward") }
   state.last_id = id
+}
+
+// A backup brings back references and links whose releases may still be on their way, so a restore
+// gives them all new ids. There can be millions, so it leaves their rows alone. A count of restores
+// would repeat if one backup were restored twice, but the store's ids are partly random.
+pub fn renew_all(edit state: State, new_id: Id) {
+  use_up(edit state, new_id)
+  state.id_prefix = new_id
+}
+
+// Returns a stored id as callers see it.
+pub fn show(state: State, id: Id) -> Text { state.id_prefix + id }
+
+// Returns the stored id that a caller means. One from before the last restore means none.
+pub fn resolve(state: State, shown: Id) -> Id {
+  claim every id: Id { (show(state, id) == shown) == (succeeds and result == id) }
+
+  rest = shown.strip_prefix(state.id_prefix) else fail Rejection.stale
+  Id.of(rest) else fail Rejection.stale
 }
 
 // Returns whether each id that a change gave sorts after all earlier ones, and has been used up.

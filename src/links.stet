@@ -1,6 +1,7 @@
 // Links between assets. A link describes what's in its source's file, so it belongs to no
 // workstation, and any that holds the source may change it.
 import ./assets
+import ./ids
 import ./names { AssetName, Id, WorkstationName }
 import ./quotas { Quotas }
 import ./references
@@ -32,11 +33,11 @@ pub fn unlink(
   caller: WorkstationName,
   source: AssetName,
   target: AssetName,
-  id: Id,
+  shown_id: Id,
 ) {
   claim if succeeds { state.links.row((source, target)) is none }
 
   references.check_holds(state, caller, source)
-  if state.links.get((source, target))?.id != id { fail Rejection.stale }
+  if state.links.get((source, target))?.id != ids.resolve(state, shown_id) { fail Rejection.stale }
   state.links.remove((source, target))
 }

@@ -9,6 +9,7 @@ import server/listener
 import server/rules
 import server/saved_state
 import ./access { Roster }
+import ./ids
 import ./names { WorkstationName }
 import ./state { database, State }
 import ./talk
@@ -25,21 +26,31 @@ data Options is cli.Cli {
 // The quotas bound its size.
 const store_options: saved_state.Options = saved_state.Options { max_change_bytes: system.no_limit }
 
-fn start_up(edit state: State, roster: Roster, is_restored: Bool) {
+fn start_up(edit state: State, roster: Roster, is_restored: Bool, edit tx: saved_state.Tx) {
   claim every name in roster.workstations { state.workstations.has(name) }
   claim if is_restored { workstations.are_all_recovering(state) }
 
-  // **No start changes a reference, a link or an asset,** and an ordinary one starts or ends no
-  // recovery.
-  claim identical(state, State { ..old state, workstations: state.workstations })
+  // **No start changes a reference, a link or an asset,** apart from the prefix of their ids. An
+  // ordinary one leaves that too, and starts or ends no recovery.
+  claim identical(state, State {
+    ..old state,
+    workstations: state.workstations,
+    last_id: state.last_id,
+    id_prefix: state.id_prefix,
+  })
+
   claim if not is_restored {
-    every name: WorkstationName {
-      workstations.is_recovering(state, name) == workstations.is_recovering(old state, name)
-    }
+    identical(state, State { ..old state, workstations: state.workstations })
+      and every name: WorkstationName {
+        workstations.is_recovering(state, name) == workstations.is_recovering(old state, name)
+      }
   }
 
   workstations.enroll(edit state, roster.workstations)
-  if is_restored { workstations.begin_recovery(edit state) }
+  if is_restored {
+    workstations.begin_recovery(edit state)
+    ids.renew_all(edit state, tx.new_id())
+  }
 }
 
 fn serve(address: net.Address, roster: Roster) {
@@ -59,7 +70,7 @@ fn main() {
   claim before serve(_, _) {
     any cli.read<Options>(_, _, _, _, _) returned options {
       saved_state.Database<State>.change<()>(_, _) returned _
-        and start_up(_, _, options.restored) returned _
+        and start_up(_, _, options.restored, _) returned _
     }
   }
 
@@ -67,7 +78,10 @@ fn main() {
   options = cli.read<Options>("keeper")
   roster = access.read_roster(options.tokens.path())
   with saved_state.Store = database.open_in(options.data.path(), store_options) {
-    database.change(rules.no_caller(), (state, _) => start_up(edit state, roster, options.restored))
+    database.change(rules.no_caller(), (state, tx) => {
+      start_up(edit state, roster, options.restored, edit tx)
+    })
+
     database.upkeep().run(() => serve(options.listen, roster))
   }
 }

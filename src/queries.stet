@@ -2,6 +2,7 @@
 import ./assets
 import ./chains
 import ./folders
+import ./ids
 import ./keepers
 import ./names { AssetName, Folder, WorkstationName }
 import ./protocol { is_listing, lists, Query }
@@ -133,12 +134,12 @@ fn list_references(state: State, name: WorkstationName) -> List<Text> {
   own = state.references.all().under(name).to_list()
   sent = state.references.all_with_key(it => it.sender, name).to_list()
   sent_to_others = sent.filter(((key, _)) => key.0 != name)
-  (own + sent_to_others).map(((key, reference)) => describe_reference(key, reference))
+  (own + sent_to_others).map(((key, reference)) => describe_reference(state, key, reference))
 }
 
 fn list_links(state: State, source: AssetName) -> List<Text> {
   assets.check_present(state, source)
-  state.links.all().under(source).map(row => describe_link(row.key(), row.value()))
+  state.links.all().under(source).map(row => describe_link(state, row.key(), row.value()))
 }
 
 fn list_space(state: State, folder: Folder) -> List<Text> {
@@ -201,10 +202,11 @@ fn describe_chain(state: State, root: ReferenceKey, chain: [AssetName]) -> List<
   claim shows_chain(state, result, root, chain)
 
   reference = state.references.get(root) else panic("a chain starts at a reference")
-  var lines: List<Text> = [describe_reference(root, reference)]
+  var lines: List<Text> = [describe_reference(state, root, reference)]
   for i in 1..chain.size {
     key: LinkKey = (chain[i - 1], chain[i])
-    lines.push(describe_link(key, state.links.get(key) else panic("a chain follows links")))
+    link = state.links.get(key) else panic("a chain follows links")
+    lines.push(describe_link(state, key, link))
   }
 
   lines
@@ -216,15 +218,18 @@ fn describe_group(group: Set<AssetName>) -> List<Text> {
   group.map(member => "unused {member}")
 }
 
-fn describe_reference(key: ReferenceKey, reference: Reference) -> Text {
-  (holder, id) = key
+fn describe_reference(state: State, key: ReferenceKey, reference: Reference) -> Text {
+  holder = key.0
+  id = ids.show(state, key.1)
   match reference.status {
     :held => "hold {id} {holder} {reference.asset}"
     :in_transit(sender) => "handoff {id} {sender} {holder} {reference.asset}"
   }
 }
 
-fn describe_link(key: LinkKey, link: Link) -> Text { "link {link.id} {key.0} {key.1}" }
+fn describe_link(state: State, key: LinkKey, link: Link) -> Text {
+  "link {ids.show(state, link.id)} {key.0} {key.1}"
+}
 
 // ## What WHY's lines mean
 
@@ -259,7 +264,8 @@ spec fn shows_chain(state: State, lines: [Text], root: ReferenceKey, chain: [Ass
 }
 
 spec fn shows_reference(state: State, line: Str, key: ReferenceKey) -> Bool {
-  (holder, id) = key
+  holder = key.0
+  id = ids.show(state, key.1)
   reference = state.references.row(key) else return false
   match reference.status {
     :held => line == "hold {id} {holder} {reference.asset}"
@@ -268,7 +274,8 @@ spec fn shows_reference(state: State, line: Str, key: ReferenceKey) -> Bool {
 }
 
 spec fn shows_link(state: State, line: Str, source: AssetName, target: AssetName) -> Bool {
-  state.links.row((source, target)) is some(link) and line == "link {link.id} {source} {target}"
+  state.links.row((source, target)) is some(link)
+    and line == "link {ids.show(state, link.id)} {source} {target}"
 }
 
 spec fn shows_group(lines: [Text], group: Set<AssetName>) -> Bool {

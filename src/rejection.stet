@@ -12,7 +12,7 @@ pub type Rejection =
   | recovering     // A backup has been restored, and a workstation has yet to say what it uses.
   | not_condemned  // The asset isn't one of those whose files are being removed.
   | retired        // The caller, or the colleague that it names, has been retired.
-  | stale          // The id isn't in use, isn't the caller's, or is outside WRAP's folder.
+  | stale          // The id isn't current, isn't the caller's, or is outside WRAP's folder.
   | not_held       // The caller has no confirmed reference to the asset.
   | unconfirmed    // The id is of a handoff, which has to be confirmed or declined.
   | quota          // The request would go over one of the quotas.

@@ -65,6 +65,9 @@ pub data State {
 
   // Ids only rise, so this one stands for all that have been used.
   last_id: Text = "",
+
+  // Callers see each stored id with this in front. It's empty until the first restore.
+  id_prefix: Text = "",
 }
 
 pub State is store.Tables

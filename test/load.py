@@ -161,6 +161,13 @@ def recover():
     assert send("operator", "UNUSED") == ["ERR recovering"]
 
 
+def find_renewed(earlier_id):
+    """Returns the id that the restore gave to the editor's only hold."""
+    assert send("editor", f"RELEASE {earlier_id}") == ["ERR stale"]
+    [_, line] = send("editor", "REFERENCES editor")
+    return line.split()[1]
+
+
 def expect_space(columns):
     """Expects every frame's bytes in the one of SPACE's three columns that `columns` leaves open."""
     totals = [("frames/", ASSETS * MAX_SIZE), *((frame[:-1], MAX_SIZE) for frame in sorted(FRAMES))]
@@ -214,7 +221,7 @@ def main():
     shutil.copytree("data", "backup")
     with running_server("--restored") as server:
         recover()
-        clean_up(last_reference)
+        clean_up(find_renewed(last_reference))
         server.terminate()
         assert server.wait(60) == 0
 
