@@ -364,40 +364,105 @@ test "whichever backup is restored, all earlier ids are stale, and only ids chan
 }
 
 // ## The steps of a restore
-// The model isn't restored, so it still knows what's really in use.
+// The model isn't restored, so it still knows what's really in use and what each file links to.
+// These functions do just what README.md's steps say. If they did more, they'd hide a gap in them.
+
+fn read_references(edit studio: Studio, name: Str) -> List<Root> {
+  studio.list("REFERENCES {name}").map(line => match line.words().list() {
+    ["hold", id, holder, asset] => Root { id, holder, asset }
+    ["handoff", id, sender, holder, asset] => Root { id, holder, asset, sender }
+    else => panic("each line is a hold or a handoff")
+  })
+}
+
+// Returns the roots that have no partner among the others. After a restore, ids can't pair them.
+fn unmatched(roots: [Root], others: [Root]) -> List<Root> {
+  var partners = others.map(other => Root { ..other, id: "" }), left = List<Root>()
+  for root in roots {
+    if partners.find(Root { ..root, id: "" }) is some(at) {
+      _ = partners.remove(at)
+    } else {
+      left.push(root)
+    }
+  }
+
+  left
+}
 
 // Returns the id of a new hold, whatever the restored server believes about the name.
-fn hold_again(edit studio: Studio, name: Str, asset: Str) -> Text {
+fn take_hold(edit studio: Studio, name: Str, asset: Str) -> ignorable Text {
   reply = studio.send(name, "HOLD {asset}")
   if reply == "ERR condemned" { expect studio.send("operator", "FORGET {asset}") == "OK" }
   if reply.starts_with("OK") { id_in(reply) } else { studio.create(name, "REGISTER {asset}") }
 }
 
-// Has a workstation declare what it uses, by the steps in README.md.
-fn Model.catch_up(self, edit studio: Studio, name: Str) {
-  // A handoff is its sender's to declare, unless that has been retired.
-  own = @roots.filter(root => {
-    if root.sender is some(sender) and not @retired.has(sender) {
-      sender == name
-    } else {
-      root.holder == name
+fn release(edit studio: Studio, name: Str, id: Str) {
+  expect studio.send(name, "RELEASE {id}") == "OK"
+}
+
+// Has the workstation check the roots' assets against their files, all the way down.
+fn Model.check_files(self, edit studio: Studio, name: Str, roots: [Root]) {
+  var found = Set.of(roots.map(root => root.asset)), done = 0
+  while done < found.size {
+    source = copy found.key_at(done)
+    hold = take_hold(edit studio, name, source)
+    in_file = @edges.filter(edge => edge.source == source).map(edge => edge.target)
+    linked = studio.list("LINKS {source}").map(line => line.words().map(word => "{word}"))
+    for target in in_file.filter(asset => not linked.any(words => words[3] == asset)) {
+      target_hold = take_hold(edit studio, name, target)
+      studio.create(name, "LINK {source} {target}")
+      release(edit studio, name, target_hold)
     }
-  })
 
-  used = @assets.keys().filter(asset => @distance(own.map(root => root.asset), asset) is not none)
-  holds = used.map(asset => hold_again(edit studio, name, asset))
-  for edge in @edges {
-    if used.has(edge.source) { studio.create(name, "LINK {edge.source} {edge.target}") }
+    for words in linked.filter(link => not in_file.has(link[3])) {
+      expect studio.send(name, "UNLINK {source} {words[3]} {words[1]}") == "OK"
+    }
+
+    if @sizes.get(source) is some(bytes) {
+      expect studio.send(name, "SIZE {source} {bytes}") == "OK"
+    }
+
+    release(edit studio, name, hold)
+    found.extend(in_file)
+    done += 1
+  }
+}
+
+// A workstation's steps. It knows its own holds and the handoffs that it sent, but of those that
+// it was sent, only the ones in `told`.
+fn Model.catch_up(self, edit studio: Studio, name: Str, told: [Root]) {
+  own = @roots.filter(root => root.holder == name and root.sender is none)
+  sent = @roots.filter(root => root.sender == name)
+  received = told.filter(root => root.holder == name)
+
+  // Step 1.
+  listed = read_references(edit studio, name)
+
+  // Step 2.
+  for root in unmatched(own, listed) { take_hold(edit studio, name, root.asset) }
+
+  // Step 3.
+  orphaned = received.filter(root => root.sender is some(sender) and @retired.has(sender))
+  for root in unmatched(sent, listed) {
+    hold = take_hold(edit studio, name, root.asset)
+    studio.create(name, "PASS {root.asset} {root.holder}")
+    release(edit studio, name, hold)
   }
 
-  for root in own {
-    studio.create(
-      name,
-      if root.sender == name { "PASS {root.asset} {root.holder}" } else { "HOLD {root.asset}" },
-    )
+  for root in unmatched(listed, @roots)
+      .filter(back => back.holder == name and back.sender is not none) {
+    expect studio.send(name, "DECLINE {root.id}") == "OK"
   }
 
-  for id in holds { expect studio.send(name, "RELEASE {id}") == "OK" }
+  for root in unmatched(orphaned, listed) { take_hold(edit studio, name, root.asset) }
+
+  // Steps 4 to 6.
+  @check_files(edit studio, name, own + unmatched(sent + orphaned, listed))
+  for root in unmatched(listed, own).filter(back => back.sender is none) {
+    release(edit studio, name, root.id)
+  }
+
+  // Step 7.
   expect studio.send(name, "READY") == "OK"
 }
 
@@ -412,24 +477,52 @@ fn Model.expect_nothing_in_use_is_offered(self, edit studio: Studio) {
   }
 }
 
+// The operator's steps, with the workstations catching up in this order.
+fn Model.follow_steps(self, edit studio: Studio, backup: State, order: [Str], told: [Root]) {
+  // Steps 1 to 3.
+  studio.state = copy backup
+  studio.restore()
+
+  // Steps 4 and 5.
+  for name in order {
+    @expect_nothing_in_use_is_offered(edit studio)
+    if @retired.has(name) {
+      expect studio.send("operator", "RETIRE {name}").starts_with("OK")
+    } else {
+      @catch_up(edit studio, name, told)
+    }
+  }
+}
+
+test "the steps bring back a link that only an unanswered handoff reaches" {
+  var studio = Studio(), model = Model {}
+  for line in ["REGISTER sc/scene", "REGISTER h/1", "PASS sc/scene bo"] {
+    model.send(edit studio, "ann", line)
+  }
+
+  backup = copy studio.state
+  model.send(edit studio, "ann", "LINK sc/scene h/1")
+  for hold in copy model.roots[..2] { model.send(edit studio, "ann", "RELEASE {hold.id}") }
+
+  model.follow_steps(edit studio, backup, stations, told: [])
+  expect studio.list("SWEEP h/") == []
+  expect studio.list("WHY h/1") == studio.list("REFERENCES bo") + studio.list("LINKS sc/scene")
+  expect studio.list("WHY h/1").map(line => "{line.cut(' ').0}") == ["handoff", "link"]
+}
+
 test "whatever a restore has lost, nothing that's in use is ever offered for deletion" (seed: u64) {
   var studio = Studio(), model = Model {}, rng = random.new(seed), order = copy stations
   model.work(edit studio, edit rng)
   backup = copy studio.state
   model.work(edit studio, edit rng)
-  studio.state = backup
-  studio.restore()
 
   rng.shuffle(edit order)
-  for name in order {
-    model.expect_nothing_in_use_is_offered(edit studio)
-    if model.retired.has(name) {
-      expect studio.send("operator", "RETIRE {name}").starts_with("OK")
-    } else {
-      model.catch_up(edit studio, name)
-    }
-  }
-
+  model.follow_steps(
+    edit studio,
+    backup,
+    order,
+    model.roots.filter(root => root.sender is not none),
+  )
   model.expect_nothing_in_use_is_offered(edit studio)
   expect studio.send("operator", "UNUSED").starts_with("OK")
 }
