@@ -477,8 +477,16 @@ fn Model.expect_nothing_in_use_is_offered(self, edit studio: Studio) {
   }
 }
 
-// The operator's steps, with the workstations catching up in this order.
-fn Model.follow_steps(self, edit studio: Studio, backup: State, order: [Str], told: [Root]) {
+// Follows the operator's steps, and expects nothing that's in use to be offered at any point. The
+// workstations catch up in this order, apart from one that's `gone` for good.
+fn Model.follow_steps(
+  self,
+  edit studio: Studio,
+  backup: State,
+  order: [Str],
+  told: [Root],
+  gone: Str? = none,
+) {
   // Steps 1 to 3.
   studio.state = copy backup
   studio.restore()
@@ -486,12 +494,15 @@ fn Model.follow_steps(self, edit studio: Studio, backup: State, order: [Str], to
   // Steps 4 and 5.
   for name in order {
     @expect_nothing_in_use_is_offered(edit studio)
-    if @retired.has(name) {
+    if @retired.has(name) or gone == name {
       expect studio.send("operator", "RETIRE {name}").starts_with("OK")
     } else {
       @catch_up(edit studio, name, told)
     }
   }
+
+  @expect_nothing_in_use_is_offered(edit studio)
+  expect studio.send("operator", "UNUSED").starts_with("OK")
 }
 
 test "the steps bring back a link that only an unanswered handoff reaches" {
@@ -517,12 +528,45 @@ test "whatever a restore has lost, nothing that's in use is ever offered for del
   model.work(edit studio, edit rng)
 
   rng.shuffle(edit order)
-  model.follow_steps(
-    edit studio,
-    backup,
-    order,
-    model.roots.filter(root => root.sender is not none),
-  )
-  model.expect_nothing_in_use_is_offered(edit studio)
-  expect studio.send("operator", "UNUSED").starts_with("OK")
+  told = model.roots.filter(root => root.sender is not none and rng.below(2) == 0)
+  model.follow_steps(edit studio, backup, order, told)
+}
+
+// Ann's handoff may be in the backup, or be lost, or be lost while the backup has one just like it
+// that Bo has declined. She may be there to catch up, or be retired at any point.
+type Handoff = in_backup | lost | lost_behind_twin
+type Retirement = never_retired | before_backup | after_backup | after_restore
+
+test "the steps cover every unfinished handoff, whoever linked its asset and whoever is retired" {
+  handoff = each(Handoff.all)
+  retirement = each(Retirement.all)
+  linker = each("ann", "bo", "cy")
+  is_told = each(false, true)
+  order = each(["ann", "bo", "cy"], ["cy", "bo", "ann"])
+  if retirement is :before_backup and (handoff is not :in_backup or linker == "ann") { return }
+
+  // Nobody who is left has any record of this handoff, so no steps could bring it back.
+  if retirement is :after_restore and handoff is :lost and not is_told { return }
+
+  var studio = Studio(), model = Model {}
+  for asset in ["scene", "shot", "frame"] { model.send(edit studio, "ann", "REGISTER {asset}") }
+  if handoff is not :lost { model.send(edit studio, "ann", "PASS scene bo") }
+  if retirement is :before_backup { model.send(edit studio, "operator", "RETIRE ann") }
+  backup = copy studio.state
+
+  if handoff is :lost_behind_twin { model.send(edit studio, "bo", "DECLINE {model.roots[3].id}") }
+  if handoff is not :in_backup { model.send(edit studio, "ann", "PASS scene bo") }
+  for line in ["HOLD scene", "HOLD shot", "LINK scene shot", "LINK shot frame"] {
+    model.send(edit studio, linker, line)
+  }
+
+  for hold in model.roots.filter(root => root.sender is none) {
+    model.send(edit studio, hold.holder, "RELEASE {hold.id}")
+  }
+
+  if retirement is :after_backup { model.send(edit studio, "operator", "RETIRE ann") }
+  told = model.roots.filter(_ => is_told)
+  gone: Str? = if retirement is :after_restore { "ann" } else { none }
+  model.follow_steps(edit studio, backup, order, told, gone)
+  expect studio.list("UNUSED") == []
 }
