@@ -1,5 +1,8 @@
 # Notes
 
+## Open questions
+- Who can declare a handoff that nobody has a record of? Rule 16 can't hold if the handoff came after the backup, its recipient was never told, and its sender is gone for good. The steps cover a sender that was retired before the restore, by a listing that the operator saves then. To cover one that's lost together with the server's data would take a second copy of each change.
+
 ## Rules that must always hold
 1. An asset is never listed for deletion while a workstation or an unfinished handoff can reach it.
 2. A late release never cancels a newer reference. So no id is given twice, even after its reference has ended, and `WRAP` never ends a hold that was taken after the one that it names.
@@ -16,8 +19,9 @@
 13. `WRAP` ends only its caller's own holds, and only on assets in its folder.
 14. `WRAP`'s count is exactly the number of holds that it ended, and a rejected `WRAP` ends none.
 15. No request with an id from before a start with `--restored` ends or changes a reference or a link after it.
+16. If everyone follows README.md's steps of a restore, nothing that a workstation uses or an unfinished handoff reaches is offered for deletion.
 
-After a restore, these rules go by the restored data and what's declared after it. No record is kept outside the data folder.
+After a restore, rules 1 to 14 go by the restored data and what's declared after it. The server keeps no record outside the data folder.
 
 ## Other rules
 - Any workstation may register any name. So one could have a file listed that the server never tracked, by registering and releasing its name.

@@ -121,26 +121,33 @@ A backup is a copy of the data folder, taken while the server is stopped. It lac
 
 While any workstation is recovering, `UNUSED`, `CONDEMNED`, `SPACE`, `KEEPS`, `CONDEMN`, `SWEEP` and a `WHY` that would say `unused` get `ERR recovering`. All else works as usual. A workstation stops recovering only by its own `READY`, or by being retired. Time, a crash or an ordinary start doesn't end it.
 
+**Whenever you retire a workstation, save its `REFERENCES` just afterward,** and keep that listing with the backups. It has the unfinished handoffs that the workstation sent, which their recipients may not have heard of.
+
 **The operator:**
-1. Stop the server. Stop the program that removes files too, and discard any listing that it has.
+1. Stop the server, and have the workstations pause their work. Stop the program that removes files too, and discard any listing that it has.
 2. Replace the data folder with the backup. Keep today's tokens file, with every workstation that may be using an asset. The server can't wait for one that it has never heard of, and one that's added at a later start is active.
 3. Start the server with `--restored`. If it ends before it prints `listening on`, start it with `--restored` again. After that leave the option out, since each start with it makes them all recover again.
-4. Tell the workstations to catch up. When one asks, `FORGET` a name that came back condemned, and **don't remove its file,** which is a new one.
-5. `RETIRE` again any that was retired since the backup. Follow the rest in `WORKSTATIONS`. Retire one that doesn't answer only if it's gone for good, since what it alone uses can then be deleted.
-6. When none is recovering, start removing files again, from a new listing.
+4. `RETIRE` again any workstation that was retired since the backup, and tell each recipient of the handoffs in its saved listing.
+5. Tell the workstations to catch up. When one asks, `FORGET` a name that came back condemned, and **don't remove its file,** which is a new one.
+6. Follow them in `WORKSTATIONS`. Retire one that doesn't answer only if it's gone for good, since what it alone uses or knows of can then be deleted.
+7. When none is recovering, start removing files again, from a new listing.
 
-**A workstation:**
-1. Read its `REFERENCES`. Ids from after the backup are gone, and ones that it has released since are back. So don't repeat a `WRAP` from before the restore.
-2. `HOLD` each asset that it uses and doesn't hold there. After `ERR missing`, `REGISTER` it. After `ERR condemned`, have the operator `FORGET` the name, and then `REGISTER` it.
-3. `PASS` again each unfinished handoff that it sent and that's missing, and give the colleague the new id. If it has let go of the asset, it takes a hold as in step 2 first. `CONFIRM` or `DECLINE` again the handoffs to it that came back unfinished, and `HOLD` an asset whose sender has been retired and can't pass it again.
-4. Check the `LINKS` of all those assets against their files, and `LINK` what's missing. Do the same for the assets that they use, all the way down, whoever first linked them. For that it has to hold each source, and each target has to be registered, as in step 2.
-5. `SIZE` each of those assets again while it holds them. Sizes from after the backup are gone, and older ones are back.
-6. `RELEASE` the holds that it doesn't need, and `UNLINK` what's no longer true. One that's left only keeps a file for longer.
-7. Send `READY`, once each of its declarations has been answered with `OK`. `READY` is accepted even if one just before it was refused. If the connection is lost first, begin again at step 1, as there may have been another restore.
+**A workstation** *takes a hold* in these steps by sending `HOLD`. After `ERR missing`, it sends `REGISTER` instead, and after `ERR condemned`, it first has the operator `FORGET` the name. After `ERR exists`, a colleague got there first, so it sends `HOLD` again.
+1. Discard all of its ids, and read its `REFERENCES`. Those that it took after the backup are gone, and ones that it has ended since are back.
+2. `RELEASE` the holds there that it doesn't need. Then take those that it lacks, until it has one for each use of an asset by one of its programs.
+3. List **every unfinished handoff, to it or from it:** each one in its `REFERENCES`, and each that's missing there but that it sent or has been told of. One that it seems to have finished already may be a newer one of the same asset. So `DECLINE` that and leave it off the list only if its sender, or the operator's saved listing, shows that it isn't.
+4. Check each asset that it uses, and **the asset of each handoff on that list,** even one that it has let go of or isn't ready to answer. To check an asset:
+   - Take an extra hold on it, and compare its `LINKS` with its file.
+   - `LINK` what's missing, whoever first linked it, with an extra hold on each target. `UNLINK` what's surely no longer true. A link that's left only keeps a file for longer.
+   - `SIZE` it again, since sizes from after the backup are gone, and older ones are back.
+   - `RELEASE` the extra holds. Then check each asset that its file uses, all the way down, but none twice.
+5. For each missing handoff that it sent, take an extra hold, `PASS` the asset again, `RELEASE` that hold, and give the colleague the new id. Skip one whose recipient has been retired. For each missing handoff to it, take a hold and keep that in the handoff's place, since the sender may never pass it again.
+6. Send `READY`, once each of its declarations has been answered with `OK`, and go back to work. `READY` is accepted even if one just before it was refused. If the connection is lost first, begin again at step 1, as there may have been another restore.
 
 **What the server can't know:**
 - Without `--restored` it trusts its data, even if that's old or cut short, and can list an asset that's in use. So use the option after any damage to the folder too.
-- It takes each `READY` on trust. What nobody declared can be deleted, and an unused asset may lack links that were made since the backup.
+- It takes each `READY` on trust. What nobody declared can be deleted, and an unused asset may lack links that were made since the backup. So whoever picks one up later should compare its `LINKS` with its file.
+- No step brings back a handoff that nobody has a record of. That's one from after the backup whose recipient was never told, and whose sender is gone with no listing saved.
 - It can't know which files were removed since the backup. Their names may be back in the catalog, where they can be held, or in `CONDEMNED`. Files that were registered since, and that nobody declares, aren't tracked at all.
 
 A release whose restores kept their ids won't open data that this one has started with `--restored`. Going back to a release from before `SIZE` or `WRAP` takes a backup from before the upgrade.

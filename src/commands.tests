@@ -429,40 +429,38 @@ fn Model.check_files(self, edit studio: Studio, name: Str, roots: [Root]) {
 }
 
 // A workstation's steps. It knows its own holds and the handoffs that it sent, but of those that
-// it was sent, only the ones in `told`.
-fn Model.catch_up(self, edit studio: Studio, name: Str, told: [Root]) {
-  own = @roots.filter(root => root.holder == name and root.sender is none)
-  sent = @roots.filter(root => root.sender == name)
-  received = told.filter(root => root.holder == name)
-
+// it was sent, only the ones in `told`. It can't ask a sender that's `gone`.
+fn Model.catch_up(self, edit studio: Studio, name: Str, told: [Root], gone: Str?) {
   // Step 1.
   listed = read_references(edit studio, name)
 
   // Step 2.
-  for root in unmatched(own, listed) { take_hold(edit studio, name, root.asset) }
+  holds = listed.filter(root => root.sender is none)
+  needed = @roots.filter(root => root.holder == name and root.sender is none)
+  for root in unmatched(holds, needed) { release(edit studio, name, root.id) }
+  for root in unmatched(needed, holds) { take_hold(edit studio, name, root.asset) }
 
   // Step 3.
-  orphaned = received.filter(root => root.sender is some(sender) and @retired.has(sender))
-  for root in unmatched(sent, listed) {
+  handoffs = listed.filter(root => root.sender is not none)
+  missing_sent = unmatched(@roots.filter(root => root.sender == name), handoffs)
+  missing_received = unmatched(told.filter(root => root.holder == name), handoffs)
+  finished = unmatched(handoffs, @roots).filter(root => root.holder == name and root.sender != gone)
+  for root in finished { expect studio.send(name, "DECLINE {root.id}") == "OK" }
+  unfinished = unmatched(handoffs, finished) + missing_sent + missing_received
+
+  // Step 4.
+  @check_files(edit studio, name, needed + unfinished)
+
+  // Step 5.
+  for root in missing_sent {
     hold = take_hold(edit studio, name, root.asset)
     studio.create(name, "PASS {root.asset} {root.holder}")
     release(edit studio, name, hold)
   }
 
-  for root in unmatched(listed, @roots)
-      .filter(back => back.holder == name and back.sender is not none) {
-    expect studio.send(name, "DECLINE {root.id}") == "OK"
-  }
+  for root in missing_received { take_hold(edit studio, name, root.asset) }
 
-  for root in unmatched(orphaned, listed) { take_hold(edit studio, name, root.asset) }
-
-  // Steps 4 to 6.
-  @check_files(edit studio, name, own + unmatched(sent + orphaned, listed))
-  for root in unmatched(listed, own).filter(back => back.sender is none) {
-    release(edit studio, name, root.id)
-  }
-
-  // Step 7.
+  // Step 6.
   expect studio.send(name, "READY") == "OK"
 }
 
@@ -487,17 +485,31 @@ fn Model.follow_steps(
   told: [Root],
   gone: Str? = none,
 ) {
+  // These are the listings that were saved at each retirement, less what has been finished since.
+  var saved = List<Root>()
+  for name in @retired { saved.append(read_references(edit studio, name)) }
+
   // Steps 1 to 3.
   studio.state = copy backup
   studio.restore()
 
-  // Steps 4 and 5.
-  for name in order {
+  // Step 4.
+  statuses = studio.list("WORKSTATIONS")
+  retired_since =
+    @retired.filter(name => statuses.any(line => line.starts_with("{name} recovering ")))
+  var known = copy told
+  for name in retired_since {
+    expect studio.send("operator", "RETIRE {name}").starts_with("OK")
+    for root in saved.filter(handoff => handoff.sender == name) { known.push_unique(root) }
+  }
+
+  // Steps 5 and 6.
+  for name in order.filter(station => not @retired.has(station)) {
     @expect_nothing_in_use_is_offered(edit studio)
-    if @retired.has(name) or gone == name {
+    if gone == name {
       expect studio.send("operator", "RETIRE {name}").starts_with("OK")
     } else {
-      @catch_up(edit studio, name, told)
+      @catch_up(edit studio, name, known, gone)
     }
   }
 
