@@ -86,3 +86,33 @@ test "handoffs count against their sender until they're finished" {
   expect studio.send("bo", "{each("CONFIRM", "DECLINE")} {id}") == "OK"
   studio.create("ann", "PASS frame cy")
 }
+
+// Condemns the hundred frames of the first shot, and forgets their names.
+fn clear_first_shot(edit studio: Studio) {
+  swept = studio.list("SWEEP ep1/sh1/")
+  expect swept.size == 100
+  for name in swept { expect studio.send("operator", "FORGET {name}") == "OK" }
+}
+
+test "a restore can be finished though the backup's catalog was nearly full" {
+  var studio = Studio(Quotas { assets: 110 })
+  for i in 0..100 { studio.create("cy", "REGISTER ep1/sh1/{i}") }
+  studio.create("cy", "REGISTER sets/kitchen")
+  expect studio.send("operator", "RETIRE cy") == "OK 101"
+  backup = copy studio.state
+
+  clear_first_shot(edit studio)
+  var work = List.filled_by(20, i => "REGISTER ep5/{i}")
+  work.extend(["REGISTER ep5/scene", "LINK ep5/scene sets/kitchen"])
+  for request in work { studio.create("ann", request) }
+
+  studio.state = backup
+  studio.restore()
+  for request in work { studio.create("ann", request) }
+  expect studio.send("ann", "READY") == "OK"
+  expect studio.send("ann", "REGISTER ep5/more") == "ERR quota"
+  expect studio.send("bo", "READY") == "OK"
+  expect studio.list("SWEEP sets/") == []
+  clear_first_shot(edit studio)
+  studio.create("ann", "REGISTER ep5/more")
+}
