@@ -20,6 +20,7 @@ fn Root.line(self) -> Text {
 fn Edge.line(self) -> Text { "link {@id} {@source} {@target}" }
 
 data Model {
+  quotas: Quotas = Quotas {},
   assets: Set<Text> = Set(),
   condemned: Set<Text> = Set(),
   sizes: Map<Text, Int> = Map(),
@@ -53,8 +54,32 @@ fn Model.unused(self) -> List<Text> {
   @assets.keys().filter(asset => @depth(asset) is none).sorted()
 }
 
+// Returns each count that has a quota, along with that quota.
+fn Model.counts(self) -> List<(Int, Int)> {
+  var counts: List<(Int, Int)> = [(@assets.size, @quotas.assets), (@edges.size, @quotas.links)]
+  for name in stations {
+    counts.push((@roots.count(root => root.holder == name), @quotas.references_each))
+    counts.push((@roots.count(root => root.sender == name), @quotas.handoffs_each))
+  }
+
+  counts
+}
+
 // Returns whether the request should be accepted.
 fn Model.command(edit self, caller: Str, line: Str, new_id: Str) -> Bool {
+  var after = copy self
+  if not after.command_without_quotas(caller, line, new_id) { return false }
+  before = @counts()
+  for i, (count, quota) in after.counts() {
+    limit = if @recovering.has(caller) { 2 * quota } else { quota }
+    if count > before[i].0 and count > limit { return false }
+  }
+
+  self = after
+  true
+}
+
+fn Model.command_without_quotas(edit self, caller: Str, line: Str, new_id: Str) -> Bool {
   if @retired.has(caller) { return false }
   match line.words().list() {
     ["REGISTER", asset] if not @assets.has(asset) and not @condemned.has(asset) => {
@@ -313,8 +338,21 @@ fn Model.send(edit self, edit studio: Studio, caller: Str, line: Str) {
   if is_accepted and line.starts_with("WRAP ") { expect reply == "OK {roots_before - @roots.size}" }
 }
 
+// Each quota is either the real one or small enough to reach. A workstation has room for at least
+// the two extra holds that it takes in the steps of a restore.
+fn draw_quotas(edit rng: random.Rng) -> Quotas {
+  var quotas = Quotas {}
+  if rng.below(3) == 0 { quotas.assets = 1 + rng.below(4) }
+  if rng.below(3) == 0 { quotas.links = 1 + rng.below(4) }
+  if rng.below(3) == 0 { quotas.references_each = 2 + rng.below(3) }
+  if rng.below(3) == 0 { quotas.handoffs_each = 1 }
+  quotas
+}
+
 test "the server agrees with a model, while requests are repeated late" (seed: u64) {
-  var studio = Studio(), model = Model {}, rng = random.new(seed), history = List<(Text, Text)>()
+  var rng = random.new(seed), history = List<(Text, Text)>()
+  quotas = draw_quotas(edit rng)
+  var studio = Studio(quotas), model = Model { quotas }
   for _ in 0..100 {
     if rng.below(100) == 0 { model.restore(edit studio) }
     history.push(model.new_request(edit rng))
@@ -534,7 +572,9 @@ test "the steps bring back a link that only an unanswered handoff reaches" {
 }
 
 test "whatever a restore has lost, nothing that's in use is ever offered for deletion" (seed: u64) {
-  var studio = Studio(), model = Model {}, rng = random.new(seed), order = copy stations
+  var rng = random.new(seed), order = copy stations
+  quotas = draw_quotas(edit rng)
+  var studio = Studio(quotas), model = Model { quotas }
   model.work(edit studio, edit rng)
   backup = copy studio.state
   model.work(edit studio, edit rng)

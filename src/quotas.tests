@@ -116,3 +116,38 @@ test "a restore can be finished though the backup's catalog was nearly full" {
   clear_first_shot(edit studio)
   studio.create("ann", "REGISTER ep5/more")
 }
+
+// Ann holds three assets that all link to the first, and she has passed that one to Bo three times.
+fn studio_with_three_of_each(quotas: Quotas) -> Studio {
+  var studio = Studio(quotas)
+  for name in ["a", "b", "c"] {
+    for request in ["REGISTER {name}", "LINK {name} a", "PASS a bo"] {
+      studio.create("ann", request)
+    }
+  }
+
+  studio
+}
+
+test "every quota is doubled for a workstation's requests, just until its READY" {
+  (quotas, requests) = each(
+    (Quotas { assets: 3 }, ["REGISTER d", "REGISTER e", "REGISTER f", "REGISTER g"]),
+    (Quotas { links: 3 }, ["LINK a b", "LINK b b", "LINK c b", "LINK a c"]),
+    (Quotas { references_each: 3 }, ["HOLD a", "REGISTER d", "HOLD b", "HOLD c"]),
+    (Quotas { references_each: 3 }, ["PASS a bo", "PASS b bo", "PASS c bo", "PASS a bo"]),
+    (Quotas { handoffs_each: 3 }, ["PASS a cy", "PASS b cy", "PASS c cy", "PASS a ann"]),
+  )
+  var studio = studio_with_three_of_each(quotas)
+  studio.restore()
+
+  // It goes by who sends the request, and not by who receives a handoff.
+  active = each("ann", "bo")
+  studio.create("ann", requests[0])
+  expect studio.send(active, "READY") == "OK"
+  if active == "bo" {
+    for request in requests[1..3] { studio.create("ann", request) }
+  }
+
+  expect studio.send("ann", requests[3]) == "ERR quota"
+  studio.create("ann", "LINK a a")  // It's there already, so no count rises.
+}
