@@ -20,6 +20,7 @@
 14. `WRAP`'s count is exactly the number of holds that it ended, and a rejected `WRAP` ends none.
 15. No request with an id from before a start with `--restored` ends or changes a reference or a link after it.
 16. If everyone follows README.md's steps of a restore, nothing that a workstation uses or an unfinished handoff reaches is offered for deletion.
+17. No request raises a count above its quota, or above twice that if its caller is recovering.
 
 After a restore, rules 1 to 14 go by the restored data and what's declared after it. The server keeps no record outside the data folder.
 

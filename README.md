@@ -155,6 +155,8 @@ A release whose restores kept their ids won't open data that this one has starte
 ## Limits
 An asset's name is a relative path of up to 255 printable ASCII characters, with no spaces or backslashes, and no part that's empty, `.` or `..`. A workstation's has up to 64 of `a-z 0-9 - _ .`. An id has 32 hex digits, or 64 once the server has been started with `--restored`. The quotas are a million assets and two million links, and for each workstation, 250,000 references, including the handoffs to it, and 10,000 unfinished handoffs that it sent. Condemned assets have no quota, and take up memory until they're forgotten.
 
+**While a workstation is recovering, every quota is doubled for its own requests,** including a colleague's when it passes an asset. After its `READY` the usual ones apply, so a count that's over may stay there or fall, but an active workstation can't raise it. Get back within the quotas before the next backup, or a restore of that one has less room.
+
 With a million assets of the longest names, two million links and 1.25 million references, `WHY` took 8 seconds and a restart 13. The worst case that we know is to condemn all million assets as one group, which holds up other callers' changes for a minute and a half. That run needed 12 GB of memory, and `slow/largest.sh tmp/main 7400` repeats it. A change that takes over about two minutes gets `ERR unsaved`. We've seen that happen to this group on a slower machine, where it has to be split with `UNLINK` first. `SWEEP` has the same limit, and took 47 seconds for half a million such assets. So sweep a very large folder's subfolders first.
 
 With that catalog and 50 workstations all at their quota, which is 12.5 million references, `UNUSED`, `SPACE` and `KEEPS` each took 20 to 36 seconds, asked one at a time. A `WRAP` of 250,000 holds took 7 seconds, during which other changes wait. `slow/queries.py tmp/main 7400` repeats that. Even for a small folder, `WRAP` reads all of its caller's references, which took a tenth of a second at the quota.

@@ -138,14 +138,15 @@ pub fn run(
   workstations.check_not_retired(state, caller)
   workstations.hear_from(edit state, caller, now)
   ids.use_up(edit state, new_id)
+  allowed = if workstations.find(state, caller).is_recovering { quotas.doubled() } else { quotas }
   match command {
     :register(asset) => {
-      assets.register(edit state, asset, quotas)
-      references.hold(edit state, caller, asset, new_id, quotas)
+      assets.register(edit state, asset, allowed)
+      references.hold(edit state, caller, asset, new_id, allowed)
       "OK {ids.show(state, new_id)}"
     }
     :hold(asset) => {
-      references.hold(edit state, caller, asset, new_id, quotas)
+      references.hold(edit state, caller, asset, new_id, allowed)
       "OK {ids.show(state, new_id)}"
     }
     :release(id) => {
@@ -157,7 +158,7 @@ pub fn run(
       "OK {ended}"
     }
     :pass(asset, recipient) => {
-      references.pass(edit state, caller, asset, recipient, new_id, quotas)
+      references.pass(edit state, caller, asset, recipient, new_id, allowed)
       "OK {ids.show(state, new_id)}"
     }
     :confirm(id) => {
@@ -169,7 +170,7 @@ pub fn run(
       "OK"
     }
     :link(source, target) => {
-      links.link(edit state, caller, source, target, new_id, quotas)
+      links.link(edit state, caller, source, target, new_id, allowed)
       "OK {ids.show(state, new_id)}"
     }
     :unlink(source, target, id) => {

@@ -153,6 +153,10 @@ def recover():
     with step("refuse to offer anything"):
         requests = ["UNUSED", "CONDEMNED", f"CONDEMN {FRAMES[0]}"]
         assert send_all("operator", requests) == ["ERR recovering"] * len(requests)
+    with step("let the hoarder go over its quotas"):
+        create_all("hoarder", [f"HOLD {FRAMES[0]}"])
+        create_together(["hoarder"] * 50, [f"PASS {FRAMES[0]} camera-0"] * MAX_HANDOFFS)
+        assert send("hoarder", f"PASS {FRAMES[0]} editor") == ["ERR quota"]
     with step("hear from all but the hoarder"), ThreadPoolExecutor(len(CAMERAS)) as pool:
         for reply in pool.map(lambda name: send(name, "READY"), [*CAMERAS, "editor"]):
             assert reply == ["OK"]
