@@ -1,0 +1,69 @@
+#!/usr/bin/env python3
+"""Checks that a change to one shot takes about as long as an empty one, however large the studio.
+
+Every other caller waits for a change, so none may read what's outside the part that it names.
+"""
+import socket
+import sys
+import time
+from collections import defaultdict
+from statistics import median
+
+sys.dont_write_bytecode = True
+import load
+
+PHOTOS = [f"set/{i}.jpg" for i in range(100_000)]
+seconds = defaultdict(list)
+
+
+def connect(caller):
+    """Returns a function that times a request, expects OK, and returns the word after that."""
+    connection = socket.create_connection(("127.0.0.1", load.PORT), timeout=60)
+    replies = connection.makefile()
+
+    def send(request, listing=()):
+        began = time.monotonic()
+        connection.sendall(f"{request}\n".encode())
+        status, _, word = replies.readline().strip().partition(" ")
+        assert status == "OK", (request, word)
+        assert [replies.readline().strip() for _ in listing] == list(listing)
+        seconds[f"{caller} {request.split()[0]}"].append(time.monotonic() - began)
+        return word
+
+    send(f"AUTH {load.token(caller)}")
+    return send
+
+
+def build_studio():
+    """Ann holds every photo of a set, and the shot's scene links to each of them."""
+    ann("REGISTER shot/scene")
+    for start in ["REGISTER", "LINK shot/scene"]:
+        load.create_together(["ann"] * 50, [f"{start} {photo}" for photo in PHOTOS])
+
+
+def make_each_change():
+    ann("READY")
+    holds = [ann("REGISTER shot/frame"), ann("REGISTER shot/take"), ann("HOLD shot/scene")]
+    ann("SIZE shot/scene 1")
+    ann(f"UNLINK shot/scene shot/frame {ann('LINK shot/scene shot/frame')}")
+    ann("LINK shot/take shot/scene")
+    bo(f"DECLINE {ann('PASS shot/scene bo')}")
+    bo(f"CONFIRM {ann('PASS shot/scene bo')}")
+    for hold in holds:
+        ann(f"RELEASE {hold}")
+    for order, name in [("CONDEMN shot/take", "shot/take"), ("SWEEP shot/", "shot/frame")]:
+        operator(order, listing=[name])
+        operator(f"FORGET {name}")
+
+
+load.write_tokens(["ann", "bo"])
+with load.running_server():
+    ann, bo, operator = map(connect, ["ann", "bo", "operator"])
+    build_studio()
+    for _ in range(100):
+        make_each_change()
+
+limit = 0.002 + 3 * median(seconds["ann READY"])
+slow = {kind: f"{median(times) * 1000:.0f} ms" for kind, times in seconds.items()
+        if median(times) > limit and not kind.endswith("AUTH")}
+assert not slow, slow
