@@ -73,8 +73,8 @@ pub spec fn is_sweepable(state: State, folder: Folder, asset: AssetName) -> Bool
     }
 }
 
-// Other changes wait for a sweep. So this searches from the folder's own assets, and not from every
-// reference in the studio.
+// Other changes wait for a sweep. So this searches only inside the folder. A chain that leaves it
+// can only come back by a way in.
 fn unneeded(state: State, folder: Folder) -> List<AssetName> {
   claim if state.is_intact() {
     every asset: AssetName { result.has(asset) == is_sweepable(state, folder, asset) }
@@ -82,7 +82,7 @@ fn unneeded(state: State, folder: Folder) -> List<AssetName> {
 
   inside = folders.names_in(state.assets, folder)
   ways_in = inside.filter(asset => is_way_in(state, folder, asset))
-  needed = reach.reached_from(state, ways_in)
+  needed = reach.reached_from(state, ways_in, folder)
   prove every asset: AssetName {
     if needed.has(asset) { not is_sweepable(state, folder, asset) }
   } by {
@@ -220,7 +220,7 @@ proof fn path_is_needed(
   count: Int,
 ) {
   require is_needed_path(state, folder, path),
-    reach.is_closed(state, needed),
+    reach.is_closed(state, needed, folder),
     0 <= count <= path.size
   require every asset: AssetName {
     if folders.contains(folder, asset) and is_entered(state, folder, asset) { needed.has(asset) }

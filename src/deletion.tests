@@ -92,6 +92,12 @@ test "a sweep leaves an unused asset outside the folder whole, however far its l
   expect studio.list("SWEEP /") == ["ep1/a", "ep1/b", "ep1/c", "promo"]
 }
 
+test "a sweep spares what a held asset reaches by leaving the folder and coming back" {
+  var studio = studio_with_links(["ep1/old ep1/take", "ep1/take scan", "scan ep1/a", "ep1/a ep1/b"])
+  studio.create("bo", "HOLD ep1/take")
+  expect studio.list("SWEEP ep1/") == ["ep1/old"]
+}
+
 test "a sweep spares all that an unfinished handoff reaches" {
   var studio = studio_with_links(["ep1/take ep1/a", "ep1/a ep1/b"])
   own = studio.create("bo", "HOLD ep1/a")

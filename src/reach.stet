@@ -77,16 +77,29 @@ pub fn unused(state: State, folder: Folder) -> List<AssetName> {
 pub fn live_assets(state: State) -> Set<AssetName> {
   claim every asset: AssetName { result.has(asset) == is_in_use(state, asset) }
 
-  reached_from(state, referenced(state))
-}
-
-// A Set keeps its keys in the order that they were added, so it's also the search's queue.
-pub fn reached_from(state: State, roots: [AssetName]) -> Set<AssetName> {
-  claim every asset: AssetName {
-    result.has(asset) == any root in roots { leads_to(state, root, asset) }
+  live = reached_from(state, referenced(state), folders.everything)
+  prove every route: Route {
+    if is_path(state, route.assets) and live.has(route.assets[0]) {
+      live.has(route.assets[route.assets.size - 1])
+    }
+  } by {
+    path_stays_inside(state, live, route.assets, route.assets.size)
   }
 
-  claim is_closed(state, result)
+  live
+}
+
+// Returns the roots, and all that they lead to without leaving the folder. A Set keeps its keys in
+// the order that they were added, so it's also the search's queue.
+pub fn reached_from(state: State, roots: [AssetName], folder: Folder) -> Set<AssetName> {
+  claim every asset: AssetName {
+    if result.has(asset) {
+      any root in roots { leads_to(state, root, asset) }
+    }
+  }
+
+  claim every root in roots { result.has(root) }
+  claim is_closed(state, result, folder)
 
   prove every root in roots { leads_to(state, root, root) } by { leads_to_itself(state, root) }
   var reached = Set.of(roots), visited = 0
@@ -94,7 +107,10 @@ pub fn reached_from(state: State, roots: [AssetName]) -> Set<AssetName> {
     invariant every root in roots { reached.has(root) }
     invariant every i in 0..visited {
       every target: AssetName {
-        if state.links.row((reached.key_at(i), target)) is not none { reached.has(target) }
+        if state.links.row((reached.key_at(i), target)) is not none
+            and folders.contains(folder, target) {
+          reached.has(target)
+        }
       }
     }
 
@@ -105,16 +121,8 @@ pub fn reached_from(state: State, roots: [AssetName]) -> Set<AssetName> {
     }
 
     proof links_lead_on(state, reached.key_at(visited))
-    reached.extend(targets_of(state, reached.key_at(visited)))
+    reached.extend(targets_in(state, reached.key_at(visited), folder))
     visited += 1
-  }
-
-  prove every route: Route {
-    if is_path(state, route.assets) and reached.has(route.assets[0]) {
-      reached.has(route.assets[route.assets.size - 1])
-    }
-  } by {
-    path_stays_inside(state, reached, route.assets, route.assets.size)
   }
 
   reached
@@ -148,6 +156,16 @@ pub fn targets_of(state: State, source: AssetName) -> List<AssetName> {
   }
 
   state.links.all().under(source).keys().map(key => key.1)
+}
+
+// This doesn't visit the source's other links.
+fn targets_in(state: State, source: AssetName, folder: Folder) -> List<AssetName> {
+  claim every target: AssetName {
+    result.has(target) == (state.links.has((source, target)) and folders.contains(folder, target))
+  }
+
+  if folder == folders.everything { return targets_of(state, source) }
+  state.links.keys_in(:prefix((source, folder))).map(key => key.1)
 }
 
 // ## Lemmas
@@ -214,15 +232,18 @@ pub proof fn abandoned_is_unused(state: State, group: Set<AssetName>) {
   claim every asset: AssetName { not (group.has(asset) and is_in_use(state, asset)) }
 }
 
-// The set has whatever its own assets link to.
-pub spec fn is_closed(state: State, group: Set<AssetName>) -> Bool {
+// The set has whatever its own assets link to in the folder.
+pub spec fn is_closed(state: State, group: Set<AssetName>, folder: Folder) -> Bool {
   every key: LinkKey {
-    if state.links.has(key) and group.has(key.0) { group.has(key.1) }
+    if state.links.has(key) and group.has(key.0) and folders.contains(folder, key.1) {
+      group.has(key.1)
+    }
   }
 }
 
 proof fn path_stays_inside(state: State, group: Set<AssetName>, path: [AssetName], count: Int) {
-  require is_closed(state, group), is_path(state, path), group.has(path[0]), 0 <= count <= path.size
+  require is_closed(state, group, folders.everything)
+  require is_path(state, path), group.has(path[0]), 0 <= count <= path.size
   claim every i in 0..count { group.has(path[i]) }
 
   if count > 0 { path_stays_inside(state, group, path, count - 1) }
