@@ -55,6 +55,16 @@ def sweep_each_shot():
     expect_in_seconds("operator", [f"SWEEP {shot}" for shot in SHOTS], listings)
 
 
+def wrap_each_shot(shots):
+    create("ann", [f"REGISTER {shot}{i:04}.exr" for shot in SHOTS for i in range(100)])
+    holds = sorted(line.split() for line in load.send("ann", "REFERENCES ann")[1:])
+    last = {frame[:frame.rindex("/") + 1]: hold for _, hold, _, frame in holds}
+    expect_in_seconds("ann", [f"WRAP {shot} {last[shot]}" for shot in shots], ["OK 100"] * len(shots))
+
+
 with fresh_server():
     create_set()
     sweep_each_shot()
+for order in [SHOTS, SHOTS[::-1]]:
+    with fresh_server():
+        wrap_each_shot(order)
