@@ -27,7 +27,9 @@ def connect(caller):
         status, _, word = replies.readline().strip().partition(" ")
         assert status == "OK", (request, word)
         assert [replies.readline().strip() for _ in listing] == list(listing)
-        seconds[f"{caller} {request.split()[0]}"].append(time.monotonic() - began)
+        verb, *arguments = request.split()
+        folders = [argument for argument in arguments if argument.endswith("/")]
+        seconds[" ".join([caller, verb, *folders])].append(time.monotonic() - began)
         return word
 
     send(f"AUTH {load.token(caller)}")
@@ -37,6 +39,7 @@ def connect(caller):
 def build_studio():
     """Ann holds every photo of a set, and the shot's scene links to each of them."""
     ann("REGISTER shot/scene")
+    ann("REGISTER props/cup")
     for start in ["REGISTER", "LINK shot/scene"]:
         load.create_together(["ann"] * 50, [f"{start} {photo}" for photo in PHOTOS])
 
@@ -54,6 +57,11 @@ def make_each_change():
     for order, name in [("CONDEMN shot/take", "shot/take"), ("SWEEP shot/", "shot/frame")]:
         operator(order, listing=[name])
         operator(f"FORGET {name}")
+
+    # Ann has many holds outside her folder, and Bo has few in folders where she has many.
+    ann(f"WRAP props/ {ann('HOLD props/cup')}")
+    for folder in ["set/", "/"]:
+        bo(f"WRAP {folder} {bo('HOLD set/0.jpg')}")
 
 
 load.write_tokens(["ann", "bo"])
