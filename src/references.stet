@@ -51,7 +51,7 @@ pub fn wrap(edit state: State, caller: WorkstationName, folder: Folder, id: Id) 
   if not folders.contains(folder, last.asset) { fail Rejection.stale }
 
   finished_at = last.taken_at(id)
-  own = state.references.keys_in(:under(caller))
+  own = candidates_to_wrap(state, caller, folder)
   var ended = 0
   for done, key in own {
     invariant ended == (old state).references.size() - state.references.size()
@@ -75,6 +75,23 @@ pub fn wrap(edit state: State, caller: WorkstationName, folder: Folder, id: Id) 
   }
 
   ended
+}
+
+// Reads the caller's references or the folder's, whichever are fewer. An index of each
+// workstation's assets would be simpler, but would keep another copy of every reference in memory.
+fn candidates_to_wrap(state: State, caller: WorkstationName, folder: Folder) -> List<ReferenceKey> {
+  claim every key in result { key.0 == caller }
+  claim every key: ReferenceKey {
+    if key.0 == caller and is_hold_in(state, key, folder) { result.has(key) }
+  }
+
+  in_folder = state.references.all_by(it => it.asset).with_prefix(folder)
+  if folder == folders.everything or state.references.count_under(caller) <= in_folder.count() {
+    state.references.keys_in(:under(caller))
+  } else {
+    // The store is slow to edit out of order.
+    in_folder.keys().filter(key => key.0 == caller).sorted()
+  }
 }
 
 pub spec fn is_hold_in(state: State, key: ReferenceKey, folder: Folder) -> Bool {
