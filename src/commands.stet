@@ -2,7 +2,7 @@
 import ./assets
 import ./ids
 import ./links
-import ./names { AssetName, Id, WorkstationName }
+import ./names { AssetName, Folder, Id, WorkstationName }
 import ./protocol { Command }
 import ./quotas { Quotas }
 import ./references
@@ -24,14 +24,17 @@ pub fn run(
   claim every key: ReferenceKey {
     if (old state).references.row(key) is some(reference) {
       state.references.row(key) == reference
-        or (key.0 == caller
-          and command == :confirm(key.1)
+        or (command is :confirm(id)
+          and is_named(old state, caller, id, key)
           and state.references.row(key)
             == Reference { ..reference, status: :held, confirmed_at: new_id })
-        or (key.0 == caller and command == :release(key.1) and reference.status is :held)
-        or (key.0 == caller and command == :decline(key.1) and reference.status is not :held)
-        or (command is :wrap(folder, id)
-          and references.is_wrapped(old state, caller, folder, id, key))
+        or (command is :release(id)
+          and is_named(old state, caller, id, key)
+          and reference.status is :held)
+        or (command is :decline(id)
+          and is_named(old state, caller, id, key)
+          and reference.status is not :held)
+        or (command is :wrap(folder, id) and is_wrapped(old state, caller, folder, id, key))
     }
   } by {
     cases command
@@ -41,7 +44,9 @@ pub fn run(
   claim every key: LinkKey {
     if (old state).links.row(key) is some(link) {
       state.links.row(key) is not none
-        or (command == :unlink(key.0, key.1, link.id)
+        or (command is :unlink(source, target, id)
+          and key == (source, target)
+          and ids.meaning(old state, id) == link.id
           and references.holds(old state, caller, key.0))
     }
   }
@@ -56,15 +61,28 @@ pub fn run(
     cases command
   }
 
-  // **No series of commands can go over a quota,** whether it's the caller's or a colleague's.
+  // **No series of commands can go over a quota,** whether it's the caller's or a colleague's, or
+  // over twice that while the caller is recovering.
   claim if succeeds {
-    is_within(quotas.assets, (old state).assets.size(), state.assets.size())
-      and is_within(quotas.links, (old state).links.size(), state.links.size())
+    is_within(
+      limit_for(old state, caller, quotas.assets),
+      (old state).assets.size(),
+      state.assets.size(),
+    )
+      and is_within(
+        limit_for(old state, caller, quotas.links),
+        (old state).links.size(),
+        state.links.size(),
+      )
   }
 
   claim if succeeds {
     every name: WorkstationName {
-      is_within(quotas.references_each, references_of(old state, name), references_of(state, name))
+      is_within(
+        limit_for(old state, caller, quotas.references_each),
+        references_of(old state, name),
+        references_of(state, name),
+      )
     }
   } by {
     cases command
@@ -72,7 +90,11 @@ pub fn run(
 
   claim if succeeds {
     every name: WorkstationName {
-      is_within(quotas.handoffs_each, handoffs_from(old state, name), handoffs_from(state, name))
+      is_within(
+        limit_for(old state, caller, quotas.handoffs_each),
+        handoffs_from(old state, name),
+        handoffs_from(state, name),
+      )
     }
   } by {
     cases command
@@ -98,7 +120,7 @@ pub fn run(
   }
 
   claim if succeeds and command is not :wrap(_, _) {
-    result == if creates(command) { "OK {new_id}" } else { "OK" }
+    result == if creates(command) { "OK {ids.show(state, new_id)}" } else { "OK" }
   }
 
   // **WRAP's count is the number of references that ended,** and a rejected one ends none.
@@ -132,6 +154,7 @@ pub fn run(
       and identical(state.links, (old state).links)
   }
 
+  claim state.id_prefix == (old state).id_prefix
   claim if (old state).workstations.row(caller)?.is_retired == true { fails }
   claim if succeeds and (old state).is_intact() { state.is_intact() }
 
@@ -191,29 +214,32 @@ pub fn run(
 // ## What each command means
 
 spec fn is_valid(state: State, caller: WorkstationName, command: Command, quotas: Quotas) -> Bool {
-  can_hold_more = references_of(state, caller) < quotas.references_each
+  can_hold_more = references_of(state, caller) < limit_for(state, caller, quotas.references_each)
   can_act(state, caller) and match command {
     :register(asset) => not state.assets.has(asset)
       and not state.condemned.has(asset)
-      and state.assets.size() < quotas.assets
+      and state.assets.size() < limit_for(state, caller, quotas.assets)
       and can_hold_more
     :hold(asset) => assets.is_present(state, asset) and can_hold_more
-    :release(id) => state.references.row((caller, id))?.status == :held
-    :wrap(folder, id) => references.is_hold_in(state, (caller, id), folder)
+    :release(id) => named_reference(state, caller, id)?.status == :held
+    :wrap(folder, id) => ids.meaning(state, id) is some(stored)
+      and references.is_hold_in(state, (caller, stored), folder)
     :pass(asset, recipient) => assets.is_present(state, asset)
       and references.holds(state, caller, asset)
       and can_act(state, recipient)
-      and references_of(state, recipient) < quotas.references_each
-      and handoffs_from(state, caller) < quotas.handoffs_each
-    :confirm(id) => state.references.has((caller, id))
-    :decline(id) => state.references.row((caller, id))?.status is some(:in_transit(_))
+      and references_of(state, recipient) < limit_for(state, caller, quotas.references_each)
+      and handoffs_from(state, caller) < limit_for(state, caller, quotas.handoffs_each)
+    :confirm(id) => named_reference(state, caller, id) is not none
+    :decline(id) => named_reference(state, caller, id)?.status is some(:in_transit(_))
     :link(source, target) => assets.is_present(state, source)
       and references.holds(state, caller, source)
       and assets.is_present(state, target)
-      and (state.links.size() < quotas.links or state.links.has((source, target)))
+      and (state.links.size() < limit_for(state, caller, quotas.links)
+        or state.links.has((source, target)))
     :unlink(source, target, id) => assets.is_present(state, source)
       and references.holds(state, caller, source)
-      and state.links.row((source, target))?.id == id
+      and ids.meaning(state, id) is some(stored)
+      and state.links.row((source, target))?.id == stored
     :size(asset, _) => assets.is_present(state, asset) and references.holds(state, caller, asset)
     :ready => true
   }
@@ -222,6 +248,10 @@ spec fn is_valid(state: State, caller: WorkstationName, command: Command, quotas
 // A recovering workstation can do all that an active one can.
 spec fn can_act(state: State, name: WorkstationName) -> Bool {
   state.workstations.row(name)?.is_retired == false
+}
+
+spec fn limit_for(state: State, caller: WorkstationName, quota: Int) -> Int {
+  if is_recovering(state, caller) { 2 * quota } else { quota }
 }
 
 // A count that was saved under a higher quota may stay over this one, but it can't rise.
@@ -233,6 +263,26 @@ spec fn references_of(state: State, holder: WorkstationName) -> Int {
 
 spec fn handoffs_from(state: State, sender: WorkstationName) -> Int {
   state.references.count_by(it => it.sender, sender)
+}
+
+// The key is that of the caller's own reference with the id that it gave.
+spec fn is_named(state: State, caller: WorkstationName, id: Id, key: ReferenceKey) -> Bool {
+  key.0 == caller and ids.meaning(state, id) == key.1
+}
+
+spec fn named_reference(state: State, caller: WorkstationName, id: Id) -> Reference? {
+  state.references.row((caller, try ids.meaning(state, id)))
+}
+
+spec fn is_wrapped(
+  state: State,
+  caller: WorkstationName,
+  folder: Folder,
+  id: Id,
+  key: ReferenceKey,
+) -> Bool {
+  ids.meaning(state, id) is some(stored)
+    and references.is_wrapped(state, caller, folder, stored, key)
 }
 
 spec fn creates(command: Command) -> Bool {
@@ -265,13 +315,14 @@ spec fn reference_after(
       status: :in_transit(caller),
     }
     :confirm(id)
-      if key == (caller, id) and before.references.row(key)?.status != :held => Reference {
-        asset: (try before.references.row(key)).asset,
-        status: :held,
-        confirmed_at: new_id,
-      }
-    :release(id) | :decline(id) if key == (caller, id) => none
-    :wrap(folder, id) if references.is_wrapped(before, caller, folder, id, key) => none
+      if is_named(before, caller, id, key)
+        and before.references.row(key)?.status != :held => Reference {
+          asset: (try before.references.row(key)).asset,
+          status: :held,
+          confirmed_at: new_id,
+        }
+    :release(id) | :decline(id) if is_named(before, caller, id, key) => none
+    :wrap(folder, id) if is_wrapped(before, caller, folder, id, key) => none
     else => before.references.row(key)
   }
 }

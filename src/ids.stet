@@ -22,12 +22,13 @@ pub fn renew_all(edit state: State, new_id: Id) {
 pub fn show(state: State, id: Id) -> Text { state.id_prefix + id }
 
 // Returns the stored id that a caller means. One from before the last restore means none.
-pub fn resolve(state: State, shown: Id) -> Id {
-  claim every id: Id { (show(state, id) == shown) == (succeeds and result == id) }
+pub fn meaning(state: State, shown: Id) -> Id? {
+  claim every id: Id { (result == id) == (shown == state.id_prefix + id) }
 
-  rest = shown.strip_prefix(state.id_prefix) else fail Rejection.stale
-  Id.of(rest) else fail Rejection.stale
+  Id.of(try shown.strip_prefix(state.id_prefix))
 }
+
+pub fn resolve(state: State, shown: Id) -> Id { meaning(state, shown) else fail Rejection.stale }
 
 // Returns whether each id that a change gave sorts after all earlier ones, and has been used up.
 pub fn are_fresh(before: State, after: State) -> Bool {

@@ -160,12 +160,13 @@ pub fn targets_of(state: State, source: AssetName) -> List<AssetName> {
 
 // This doesn't visit the source's other links.
 fn targets_in(state: State, source: AssetName, folder: Folder) -> List<AssetName> {
+  claim every target in result { state.links.has((source, target)) }
   claim every target: AssetName {
-    result.has(target) == (state.links.has((source, target)) and folders.contains(folder, target))
+    if state.links.has((source, target)) and folders.contains(folder, target) { result.has(target) }
   }
 
   if folder == folders.everything { return targets_of(state, source) }
-  state.links.keys_in(:prefix((source, folder))).map(key => key.1)
+  state.links.all().under(source).with_prefix((source, folder)).keys().map(key => key.1)
 }
 
 // ## Lemmas

@@ -85,13 +85,23 @@ fn candidates_to_wrap(state: State, caller: WorkstationName, folder: Folder) -> 
     if key.0 == caller and is_hold_in(state, key, folder) { result.has(key) }
   }
 
-  in_folder = state.references.all_by(it => it.asset).with_prefix(folder)
-  if folder == folders.everything or state.references.count_under(caller) <= in_folder.count() {
-    state.references.keys_in(:under(caller))
-  } else {
-    // The store is slow to edit out of order.
-    in_folder.keys().filter(key => key.0 == caller).sorted()
+  in_folder = state.references.all_by(it => it.asset).with_prefix(folder).count()
+  if folder == folders.everything or state.references.count_under(caller) <= in_folder {
+    return state.references.keys_in(:under(caller))
   }
+
+  // The store is slow to edit a table out of order.
+  with_asset_prefix(state, folder).filter(key => key.0 == caller).sorted()
+}
+
+fn with_asset_prefix(state: State, prefix: Str) -> List<ReferenceKey> {
+  claim every key: ReferenceKey {
+    if state.references.row(key) is some(reference) and reference.asset.starts_with(prefix) {
+      result.has(key)
+    }
+  }
+
+  state.references.all_by(it => it.asset).with_prefix(prefix).keys()
 }
 
 pub spec fn is_hold_in(state: State, key: ReferenceKey, folder: Folder) -> Bool {
