@@ -51,6 +51,9 @@ pub fn run(
     }
   }
 
+  // No command changes what an id means.
+  claim state.id_prefix == (old state).id_prefix
+
   // Only a valid command is accepted, and a valid one is refused only if the search for the
   // caller's hold misses it. That it never does is only tested, since the prover can't tell which
   // rows `under` keeps in a walk of an index.
@@ -154,7 +157,6 @@ pub fn run(
       and identical(state.links, (old state).links)
   }
 
-  claim state.id_prefix == (old state).id_prefix
   claim if (old state).workstations.row(caller)?.is_retired == true { fails }
   claim if succeeds and (old state).is_intact() { state.is_intact() }
 

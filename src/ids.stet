@@ -2,6 +2,7 @@
 import ./names { Id, WorkstationName }
 import ./rejection { Rejection }
 import ./state { LinkKey, State }
+import ./workstations
 
 // The store promises that each id sorts after the last. If one came round again, a late release
 // could cancel a newer reference, so that promise is checked here.
@@ -75,4 +76,22 @@ proof fn last_id_never_falls(history: [State], from: Int, to: Int) {
   claim history[from].last_id <= history[to].last_id
 
   if from < to { last_id_never_falls(history, from, to - 1) }
+}
+
+// Ids get a new prefix only as a recovery begins, and it sorts after every id that has been used.
+// `State.rules` has every change prove this.
+pub spec fn only_restores_renew(before: State, after: State) -> Bool {
+  after.id_prefix == before.id_prefix
+    or (before.last_id < after.id_prefix <= after.last_id
+      and workstations.are_all_recovering(after))
+}
+
+// **An id that was shown under another prefix means nothing,** so a command that gives it is
+// refused. The two states needn't share a history, as when one backup is restored twice. This rests
+// on the store's ids all being the same length.
+pub proof fn earlier_id_means_nothing(earlier: State, later: State, id: Id, shown: Id) {
+  require shown == show(earlier, id), later.id_prefix != earlier.id_prefix
+  require later.id_prefix.size == id.size
+  require earlier.id_prefix == "" or earlier.id_prefix.size == id.size
+  claim meaning(later, shown) is none
 }

@@ -19,3 +19,11 @@ test "a command is stopped if the store gives it an id that has been used" {
 
   expect reply == if setback == 0 { "OK 00000003" } else { "stopped" }
 }
+
+test "after a restore, neither part of an id works alone" {
+  var studio = Studio()
+  studio.restore()
+  id = studio.create("ann", "REGISTER frame")
+  expect studio.send("ann", "RELEASE {each(id[..8], id[8..])}") == "ERR stale"
+  expect studio.send("ann", "RELEASE {id}") == "OK"
+}

@@ -29,6 +29,7 @@ const store_options: saved_state.Options = saved_state.Options { max_change_byte
 fn start_up(edit state: State, roster: Roster, is_restored: Bool, edit tx: saved_state.Tx) {
   claim every name in roster.workstations { state.workstations.has(name) }
   claim if is_restored { workstations.are_all_recovering(state) }
+  claim if is_restored { state.id_prefix > (old state).last_id }
 
   // **No start changes a reference, a link or an asset,** apart from the prefix of their ids. An
   // ordinary one leaves that too, and starts or ends no recovery.

@@ -134,6 +134,7 @@ pub State is saved_state.Stored {
     if not tx.skips_proof {
       proved require if before.is_intact() { after.is_intact() }
       proved require ids.only_rise(before, after)
+      proved require ids.only_restores_renew(before, after)
       proved require hold_order.is_kept(before, after)
       proved require only_holders_unlink(before, after, tx.now)
       proved require if before.is_intact() { none_is_reprieved(before, after) }
