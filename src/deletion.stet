@@ -94,16 +94,13 @@ fn unneeded(state: State, folder: Folder) -> List<AssetName> {
     if state.is_intact() and folders.contains(folder, asset) and is_entered(state, folder, asset) {
       needed.has(asset)
     }
-  } by {
-    reach.leads_to_itself(state, asset)
   }
 
+  // Wherever a path from a reference or from outside enters the folder, it does so by a way in.
   prove every route: reach.Route {
     if state.is_intact() and is_needed_path(state, folder, route.assets) {
       every asset in route.assets { needed.has(asset) or not folders.contains(folder, asset) }
     }
-  } by {
-    path_is_needed(state, folder, needed, route.assets, route.assets.size)
   }
 
   inside.filter(asset => not needed.has(asset))
@@ -209,24 +206,4 @@ proof fn source_is_sweepable(state: State, folder: Folder, source: AssetName, ta
 spec fn is_needed_path(state: State, folder: Folder, path: [AssetName]) -> Bool {
   reach.is_path(state, path)
     and (is_referenced(state, path[0]) or not folders.contains(folder, path[0]))
-}
-
-// Wherever such a path enters the folder, it does so by a way in.
-proof fn path_is_needed(
-  state: State,
-  folder: Folder,
-  needed: Set<AssetName>,
-  path: [AssetName],
-  count: Int,
-) {
-  require is_needed_path(state, folder, path),
-    reach.is_closed(state, needed, folder),
-    0 <= count <= path.size
-  require every asset: AssetName {
-    if folders.contains(folder, asset) and is_entered(state, folder, asset) { needed.has(asset) }
-  }
-
-  claim every i in 0..count { needed.has(path[i]) or not folders.contains(folder, path[i]) }
-
-  if count > 0 { path_is_needed(state, folder, needed, path, count - 1) }
 }

@@ -77,16 +77,7 @@ pub fn unused(state: State, folder: Folder) -> List<AssetName> {
 pub fn live_assets(state: State) -> Set<AssetName> {
   claim every asset: AssetName { result.has(asset) == is_in_use(state, asset) }
 
-  live = reached_from(state, referenced(state), folders.everything)
-  prove every route: Route {
-    if is_path(state, route.assets) and live.has(route.assets[0]) {
-      live.has(route.assets[route.assets.size - 1])
-    }
-  } by {
-    path_stays_inside(state, live, route.assets, route.assets.size)
-  }
-
-  live
+  reached_from(state, referenced(state), folders.everything)
 }
 
 // Returns the roots, and all that they lead to without leaving the folder. A Set keeps its keys in
@@ -240,12 +231,4 @@ pub spec fn is_closed(state: State, group: Set<AssetName>, folder: Folder) -> Bo
       group.has(key.1)
     }
   }
-}
-
-proof fn path_stays_inside(state: State, group: Set<AssetName>, path: [AssetName], count: Int) {
-  require is_closed(state, group, folders.everything)
-  require is_path(state, path), group.has(path[0]), 0 <= count <= path.size
-  claim every i in 0..count { group.has(path[i]) }
-
-  if count > 0 { path_stays_inside(state, group, path, count - 1) }
 }
