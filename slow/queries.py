@@ -1,5 +1,6 @@
 #!/usr/bin/env python3
 """Checks that the queries and WRAP answer within a minute, with 50 workstations all at their quota.
+It then starts the server with --restored, and checks that the ids are new.
 
 Usage: slow/queries.py PROGRAM PORT
 """
@@ -39,9 +40,20 @@ def time_queries():
         assert time.monotonic() - began < 60
 
 
-def time_wrap():
-    ids = [line.split()[1] for line in load.send("camera-0", "REFERENCES camera-0")[1:]]
-    load.wrap_full_quota("camera-0", max(ids))
+def holds_of(camera):
+    """Returns a map from each hold's id to its asset."""
+    lines = load.send(camera, f"REFERENCES {camera}")[1:]
+    return {hold: asset for _, hold, _, asset in map(str.split, lines)}
+
+
+def time_wrap(camera):
+    load.wrap_full_quota(camera, max(holds_of(camera)))
+
+
+def expect_new_ids(camera, earlier):
+    renewed = holds_of(camera)
+    assert list(renewed.values()) == list(earlier.values()) and renewed.keys().isdisjoint(earlier)
+    assert load.send(camera, f"WRAP / {max(earlier)}") == ["ERR stale"]
 
 
 with tempfile.TemporaryDirectory() as folder:
@@ -51,4 +63,8 @@ with tempfile.TemporaryDirectory() as folder:
         load.shoot()
         hold_up_to_quotas()
         time_queries()
-        time_wrap()
+        time_wrap("camera-0")
+        before_restore = holds_of("camera-1")
+    with load.running_server("--restored"):
+        expect_new_ids("camera-1", before_restore)
+        time_wrap("camera-1")
