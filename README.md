@@ -159,31 +159,35 @@ An asset's name is a relative path of up to 255 printable ASCII characters, with
 
 With a million assets of the longest names, two million links and 1.25 million references, `WHY` took 8 seconds and a restart 13. The worst case that we know is to condemn all million assets as one group, which holds up other callers' changes for a minute and a half. That run needed 12 GB of memory, and `slow/largest.sh tmp/main 7400` repeats it. A change that takes over about two minutes gets `ERR unsaved`. We've seen that happen to this group on a slower machine, where it has to be split with `UNLINK` first. `SWEEP` has the same limit, and took 47 seconds for half a million such assets. So sweep a very large folder's subfolders first.
 
-With that catalog and 50 workstations all at their quota, which is 12.5 million references, `UNUSED`, `SPACE` and `KEEPS` each took 20 to 36 seconds, asked one at a time. A `WRAP` of 250,000 holds took 7 seconds, during which other changes wait. `slow/queries.py tmp/main 7400` repeats that. Even for a small folder, `WRAP` reads all of its caller's references, which took a tenth of a second at the quota.
+With that catalog and 50 workstations all at their quota, which is 12.5 million references, `UNUSED`, `SPACE` and `KEEPS` each took 20 to 36 seconds, asked one at a time. A `WRAP` of 250,000 holds took 7 seconds, during which other changes wait, and a start with `--restored` took 52. `slow/queries.py tmp/main 7400` repeats that.
+
+An episode can be cleared up shot by shot. `SWEEP` reads only its folder's assets and their links, and `WRAP` only its caller's references or its folder's, whichever are fewer. For 2,500 shots, the sweeps took half a second in all, and the wraps of 250,000 frames under two. `UNUSED` and `SPACE` go through the whole studio even for a small folder, so ask them about the episode.
 
 ## What's proved
 The proofs assume that the store works as it says, and they all leave out two things:
 - **Failures.** "Accepted", "refused" and "rejected" below are what the rules decide. An accepted change can still get `ERR unsaved`, or `ERR uncertain`, after which it may have been saved. Any request can also panic or run out of memory, and get no reply.
-- **What a restore undoes.** The proofs go by the data that the server has. A backup brings back ids that had ended, so a `RELEASE`, `UNLINK` or `WRAP` from before the restore can end a hold or link that newer work depends on.
+- **What a restore undoes.** The proofs go by the data that the server has. A backup lacks what was declared since, and only the steps of a restore bring that back.
 
 **Of every change,** including the one at startup and any that's added later (state.stet):
-- A reference ends or changes only at a moment when its own workstation is heard from, or once that's retired. The limits in package.stet let only a command count as being heard from, and only an order retire it.
+- Apart from its new id at a restore, a reference ends or changes only at a moment when its own workstation is heard from, or once that's retired. The limits in package.stet let only a command count as being heard from, and only an order retire it.
 - A link ends only when a workstation that holds its source is heard from, or when the source leaves the catalog.
 - No two changes give the same id, even if its reference has ended in between (ids.stet). This rests on the check below.
+- Callers see each id with a prefix, which changes only as a recovery begins. An id that was shown under another prefix is refused, provided that the store's ids are all of one length (ids.stet).
 - However late a `WRAP` arrives, it ends no hold that the server granted or confirmed after the one that it names (hold_order.stet). That's proved only if the named hold was taken since the server was upgraded to have `WRAP`. A handoff that was confirmed before the upgrade counts from its `PASS`.
 - No reference or link involves an asset that's condemned or forgotten, and a condemned asset can't go straight back into the catalog.
 - While a workstation is recovering, no asset is condemned or leaves the catalog. It stops recovering only at a moment when it's heard from, or once it's retired.
 
 **Of a start** (main.stet):
 - With `--restored`, nobody is served until the change at startup has been saved, and that leaves every workstation in the data or on the roster recovering or retired. Without the option, it starts or ends no recovery.
-- No start changes a reference, a link or an asset.
+- With `--restored`, the ids get a prefix that sorts after every id that the data records as used. That it differs from one which a restore has undone rests on the random part of the store's ids.
+- No start changes anything else about a reference, a link or an asset, and an ordinary one changes no id.
 
 **Of commands and orders** (commands.stet, orders.stet):
 - A workstation can end or confirm only its own references, and apart from `WRAP`, only the one with the very id that it gives. It can end a link only by its latest id.
 - `WRAP` ends just its caller's holds in the folder, up to the one that it names. Its count is the number that ended, and a rejected one ends none.
 - An accepted command does just what the table above says to references, links, assets and sizes. `REGISTER`, `HOLD`, `PASS` and `LINK` leave what they made under the id in their reply.
 - A command is accepted only if it's valid, within the quotas and from a workstation that isn't retired. Such a command is never refused, provided that the caller's hold is found for `PASS`, `LINK`, `UNLINK` and `SIZE`. Finding it is only tested.
-- No command takes a count over its quota, whether it's the caller's or a colleague's.
+- No command raises a count over its quota, whether it's the caller's or a colleague's. Here and in the line above, each quota is doubled just when the caller is recovering.
 - `READY` ends its caller's recovery, counts as its last change, and touches no reference or link. No other command starts or ends a recovery, and the only order that changes a workstation is the one to retire it.
 - The only order that touches a reference is the one to retire its workstation, which ends them all. The assets that stop being in use are just those that it alone kept, as `KEEPS` lists them.
 - `CONDEMN` is accepted just when the asset is in the catalog and unused, and no workstation is recovering. Its reply names just what it condemned, all of which leads to that asset and none of which is in use.
@@ -214,5 +218,7 @@ That a retirement is never undone is checked on every change. So are the rules o
 - Which folders get a line in `SPACE` and which workstations in `KEEPS` alone, and the order of every listing but `KEEPS workstation`.
 - That a chain is a shortest one, and that the group which `WHY` shows is the one that `CONDEMN` would take.
 - That answered changes survive races, crashes and a failing disk, and that a reply doesn't wait for the request after it.
-- That the steps of a restore bring back all that's in use.
+- That the steps of a restore bring back all that's in use, even at small quotas. The tests follow them one workstation at a time.
+- That restoring one backup twice gives different ids.
+- How long a change takes. test/shots.py and test/small_changes.py time small ones in a large studio.
 - The server at full size. The tests reach small versions of all four quotas, and test/load.py reaches the real ones on references and handoffs. Only the scripts in slow/ have a million assets and two million links.
