@@ -172,7 +172,7 @@ The proofs assume that the store works as it says, and they all leave out two th
 - Apart from its new id at a restore, a reference ends or changes only at a moment when its own workstation is heard from, or once that's retired. The limits in package.stet let only a command count as being heard from, and only an order retire it.
 - A link ends only when a workstation that holds its source is heard from, or when the source leaves the catalog.
 - No two changes give the same id, even if its reference has ended in between (ids.stet). This rests on the check below.
-- Callers see each id with a prefix, which changes only as a recovery begins. An id that was shown under another prefix is refused, provided that the store's ids are all of one length (ids.stet).
+- Callers see each id with a prefix, which changes only as a recovery begins. After a restore, an id that was shown under another prefix is refused, provided that the store's ids are all of one length (ids.stet).
 - However late a `WRAP` arrives, it ends no hold that the server granted or confirmed after the one that it names (hold_order.stet). That's proved only if the named hold was taken since the server was upgraded to have `WRAP`. A handoff that was confirmed before the upgrade counts from its `PASS`.
 - No reference or link involves an asset that's condemned or forgotten, and a condemned asset can't go straight back into the catalog.
 - While a workstation is recovering, no asset is condemned or leaves the catalog. It stops recovering only at a moment when it's heard from, or once it's retired.

@@ -59,7 +59,8 @@ def wrap_each_shot(shots):
     create("ann", [f"REGISTER {shot}{i:04}.exr" for shot in SHOTS for i in range(100)])
     holds = sorted(line.split() for line in load.send("ann", "REFERENCES ann")[1:])
     last = {frame[:frame.rindex("/") + 1]: hold for _, hold, _, frame in holds}
-    expect_in_seconds("ann", [f"WRAP {shot} {last[shot]}" for shot in shots], ["OK 100"] * len(shots))
+    wraps = [f"WRAP {shot} {last[shot]}" for shot in shots]
+    expect_in_seconds("ann", wraps, ["OK 100"] * len(shots))
 
 
 with fresh_server():
