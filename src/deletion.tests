@@ -92,6 +92,18 @@ test "a sweep leaves an unused asset outside the folder whole, however far its l
   expect studio.list("SWEEP /") == ["ep1/a", "ep1/b", "ep1/c", "promo"]
 }
 
+test "a subfolder's sweep leaves what an unused asset above it links to, until that's condemned" {
+  var studio = Studio()
+  workstations.enroll(edit studio.state, ["di"])
+  studio.create("di", "REGISTER ep9/cut")
+  last = studio.create("di", "REGISTER ep9/sh1/1")
+  studio.create("di", "LINK ep9/cut ep9/sh1/1")
+  expect studio.send("di", "WRAP ep9/ {last}") == "OK 2"
+  expect studio.list("SWEEP ep9/sh1/") == []
+  expect studio.list("CONDEMN ep9/cut") == ["ep9/cut"]
+  expect studio.list("SWEEP ep9/sh1/") == ["ep9/sh1/1"]
+}
+
 test "a sweep spares what a held asset reaches by leaving the folder and coming back" {
   var studio = studio_with_links(["ep1/old ep1/take", "ep1/take scan", "scan ep1/a", "ep1/a ep1/b"])
   studio.create("bo", "HOLD ep1/take")

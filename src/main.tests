@@ -65,6 +65,41 @@ test "a line that isn't a command closes the connection, and the lines after it 
   })
 }
 
+test "blanks around a request's words are ignored, but the case of a name isn't" {
+  with_server(() => {
+    lower = id_in(send("ann", "  REGISTER\tk/a  \r"))
+    upper = id_in(send("ann", "REGISTER k/A"))
+    expect listing("WHY k/a") == ["hold {lower} ann k/a"]
+    expect listing("WHY k/A") == ["hold {upper} ann k/A"]
+    expect send("ann", "HOLD K/a") == "ERR missing"
+  })
+}
+
+test "a malformed size changes nothing, and leaves the connection open" {
+  with_server(() => {
+    _ = id_in(send("ann", "REGISTER k/a"))
+    _ = id_in(send("ann", "REGISTER k/A"))
+    expect send("ann", "SIZE k/a 007") == "OK"
+    expect send("ann", "SIZE k/a 1.5") == "ERR invalid"
+    expect send("ann", "SPACE k/") == "OK 1\nk/ 7 0 0 1"
+  })
+}
+
+test "a connection is closed silently after ten idle minutes, and its holds stay" {
+  with_callers(ann_and_di, () => {
+    hold = id_in(send("ann", "REGISTER k/a"))
+    _ = id_in(send("ann", "REGISTER k/A"))
+    reconnect(["ann", "di"])
+    wait(9m)
+    expect send("di", "LINKS k/A") == "OK 0"
+
+    wait(2m)
+    heard = write_bytes("ann", "", 1s)
+    expect heard.bytes() == "" and heard.is_closed()
+    expect send("di", "WHY k/a") == "OK 1\nhold {hold} ann k/a"
+  })
+}
+
 test "a shutdown doesn't wait for an idle client" {
   with_server(() => {
     expect send("ann", "REGISTER frame").starts_with("OK ")
@@ -90,6 +125,16 @@ test "each role is kept to its own commands" {
     expect send("operator", "READY") == "ERR forbidden"
     expect send("ann", "RETIRE bo") == "ERR forbidden"
     expect send("ann", "SWEEP /") == "ERR forbidden"
+  })
+}
+
+test "an operator isn't a workstation" {
+  with_server(() => {
+    _ = id_in(send("ann", "REGISTER k/a"))
+    expect send("ann", "PASS k/a operator") == "ERR missing"
+    for verb in ["RETIRE", "REFERENCES", "KEEPS"] {
+      expect send("operator", "{verb} operator") == "ERR missing"
+    }
   })
 }
 
@@ -975,5 +1020,18 @@ test "holds keep their order for WRAP through a restore" {
     expect renewed != handoff
     expect send("di", "WRAP w/ {renewed}") == "OK 2"
     expect listing("UNUSED w/") == ["w/1", "w/2"]
+  })
+}
+
+test "UNLINK checks its source and its caller's hold before an id that a restore made stale" {
+  with_callers(ann_and_di, () => {
+    for asset in ["k/a", "k/A"] { _ = id_in(send("ann", "REGISTER {asset}")) }
+    link = id_in(send("ann", "LINK k/a k/A"))
+    restart(ann_and_di, is_restored: true)
+    both_send_ready()
+    expect send("di", "UNLINK k/none k/A {link}") == "ERR missing"
+    expect send("di", "UNLINK k/a k/A {link}") == "ERR not_held"
+    expect send("ann", "UNLINK k/a k/A {link}") == "ERR stale"
+    expect listed_id("LINKS k/a", "link ID k/a k/A") != link
   })
 }
