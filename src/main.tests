@@ -1,57 +1,21 @@
 // These tests run the real main on a simulated network, disk and clock.
-import tasks
 import server/scenarios {
   checkpoint, close, kill, power_loss, send_sigterm, set_disk_fault, move_clock, start, wait,
-  write_bytes, write_bytes_until,
+  write_bytes,
 }
-import ./helpers { id_in, lines_in }
+import ./helpers { id_in }
+import ./scenes {
+  ann_and_di, callers, command_line, create, listing, race, reconnect, register_unused, restart,
+  send, send_ready, statuses, token_of, tokens_file, tokens_for, with_callers, with_server,
+}
 
 with scenarios
-
-const arguments: [Str] = ["--listen", "127.0.0.1:8090", "--data", "data", "--tokens", "tokens"]
-const callers: [Str] = ["ann", "bo", "cy", "operator"]
-
-fn token_of(name: Str) -> Text { "a-token-just-for-{name}" }
-
-fn tokens_file(roles: [(Str, Int)]) -> Text {
-  roles.map(((name, role)) => "{name} {role} {token_of(name)}\n").join("")
-}
-
-fn tokens_for(names: [Str]) -> Text {
-  tokens_file(names.map(name => (name, if name == "operator" { 1 } else { 0 })))
-}
-
-// Runs the scenario with three workstations and an operator, each signed in on a connection that
-// has its name.
-fn with_server(scenario: fn()) { with_callers(callers, scenario) }
-
-fn with_callers(names: [Str], scenario: fn()) {
-  scenarios.run(main, settings: arguments, files: [("tokens", tokens_for(names))], () => {
-    for name in names { sign_in(name) }
-    scenario()
-  })
-}
-
-fn sign_in(name: Str) { expect send(name, "AUTH {token_of(name)}") == "OK" }
-
-fn reconnect(names: [Str] = callers) {
-  for name in names {
-    close(name)
-    sign_in(name)
-  }
-}
-
-// Sends a request on the named connection, which stays open. The reply is empty if none came.
-fn send(connection: Str, request: Str) -> Text {
-  write_bytes(connection, "{request}\n", 10s).bytes().utf8_lossy().trim_end()
-}
 
 test "a registered asset survives a power cut" {
   with_server(() => {
     expect send("ann", "REGISTER frame").starts_with("OK ")
     power_loss()
-    start([])
-    reconnect()
+    restart()
     expect send("ann", "REGISTER frame") == "ERR exists"
   })
 }
@@ -67,8 +31,8 @@ test "a line that isn't a command closes the connection, and the lines after it 
 
 test "blanks around a request's words are ignored, but the case of a name isn't" {
   with_server(() => {
-    lower = id_in(send("ann", "  REGISTER\tk/a  \r"))
-    upper = id_in(send("ann", "REGISTER k/A"))
+    lower = create("ann", "  REGISTER\tk/a  \r")
+    upper = create("ann", "REGISTER k/A")
     expect listing("WHY k/a") == ["hold {lower} ann k/a"]
     expect listing("WHY k/A") == ["hold {upper} ann k/A"]
     expect send("ann", "HOLD K/a") == "ERR missing"
@@ -77,8 +41,8 @@ test "blanks around a request's words are ignored, but the case of a name isn't"
 
 test "a malformed size changes nothing, and leaves the connection open" {
   with_server(() => {
-    _ = id_in(send("ann", "REGISTER k/a"))
-    _ = id_in(send("ann", "REGISTER k/A"))
+    create("ann", "REGISTER k/a")
+    create("ann", "REGISTER k/A")
     expect send("ann", "SIZE k/a 007") == "OK"
     expect send("ann", "SIZE k/a 1.5") == "ERR invalid"
     expect send("ann", "SPACE k/") == "OK 1\nk/ 7 0 0 1"
@@ -87,8 +51,8 @@ test "a malformed size changes nothing, and leaves the connection open" {
 
 test "a connection is closed silently after ten idle minutes, and its holds stay" {
   with_callers(ann_and_di, () => {
-    hold = id_in(send("ann", "REGISTER k/a"))
-    _ = id_in(send("ann", "REGISTER k/A"))
+    hold = create("ann", "REGISTER k/a")
+    create("ann", "REGISTER k/A")
     reconnect(["ann", "di"])
     wait(9m)
     expect send("di", "LINKS k/A") == "OK 0"
@@ -130,7 +94,7 @@ test "each role is kept to its own commands" {
 
 test "an operator isn't a workstation" {
   with_server(() => {
-    _ = id_in(send("ann", "REGISTER k/a"))
+    create("ann", "REGISTER k/a")
     expect send("ann", "PASS k/a operator") == "ERR missing"
     for verb in ["RETIRE", "REFERENCES", "KEEPS"] {
       expect send("operator", "{verb} operator") == "ERR missing"
@@ -142,7 +106,7 @@ test "no token is logged, saved or sent back, even one that's mistyped or sent t
   with_server(() => {
     since = checkpoint()
     reconnect()
-    _ = id_in(send("ann", "REGISTER frame"))
+    create("ann", "REGISTER frame")
     expect send("operator", "RETIRE ann") == "OK 1"
     expect send("retired", "AUTH {token_of("ann")}") == "ERR retired"
     expect send("typist", "AUTH {token_of("bo")}x") == "ERR unauthorized"
@@ -160,18 +124,17 @@ test "the server doesn't start if a caller's name or role is wrong" {
     tokens_file([("ann", 0)]) + "ann 1 {token_of("another")}\n",
   )
   scenarios.run(main, autostart: false, files: [("tokens", tokens)], () => {
-    expect scenarios.run_command(arguments.join(" ")).exit_code == 2
+    expect scenarios.run_command(command_line().join(" ")).exit_code == 2
   })
 }
 
 test "a workstation keeps its references through a year of silence and a restart" {
   with_server(() => {
-    id = id_in(send("ann", "REGISTER frame"))
+    id = create("ann", "REGISTER frame")
     wait(1h, jumps: 10)  // The server drops its idle connection.
     move_clock(24h * 365)
     send_sigterm()
-    start([])
-    reconnect()
+    restart()
     expect send("operator", "REFERENCES ann") == "OK 1\nhold {id} ann frame"
   })
 }
@@ -181,21 +144,18 @@ test "a retired workstation is refused on its open connection, and after a resta
     expect send("operator", "RETIRE ann") == "OK 0"
     expect send("ann", "UNUSED") == "ERR retired"
     power_loss()
-    start([])
+    restart(["operator"])
     expect send("ann-again", "AUTH {token_of("ann")}") == "ERR retired"
   })
 }
 
 test "a workstation whose token is taken away keeps its references until it's retired" {
   with_server(() => {
-    id = id_in(send("ann", "REGISTER frame"))
+    id = create("ann", "REGISTER frame")
     send_sigterm()
     scenarios.write_file("tokens", tokens_file([("operator", 1)]))
-    start([])
+    restart(["operator"])
     expect send("ann-again", "AUTH {token_of("ann")}") == "ERR unauthorized"
-
-    close("operator")
-    sign_in("operator")
     expect send("operator", "WHY frame") == "OK 1\nhold {id} ann frame"
     expect send("operator", "RETIRE ann") == "OK 1"
     expect send("operator", "UNUSED") == "OK 1\nframe"
@@ -204,21 +164,12 @@ test "a workstation whose token is taken away keeps its references until it's re
 
 // ## Races
 
-// Sends each request from its own connection at once, in a different order in each run.
-fn race(requests: [(Str, Str)]) -> List<Text> {
-  simulate(only: [], () => tasks.map(requests, ((caller, request)) => send(caller, request)))
-}
-
-fn register_unused(asset: Str) {
-  expect send("ann", "RELEASE {id_in(send("ann", "REGISTER {asset}"))}") == "OK"
-}
-
 test "when an asset is picked up just as it's condemned, exactly one of the two succeeds" {
   pick_up = each("HOLD frame", "LINK scene frame")
   order = each("CONDEMN frame", "SWEEP /")
   with_server(() => {
     register_unused("frame")
-    _ = id_in(send("bo", "REGISTER scene"))
+    create("bo", "REGISTER scene")
     replies = race([("bo", pick_up), ("operator", order)])
     expect replies == ["ERR condemned", "OK 1\nframe"]
       or (replies[0].starts_with("OK ")
@@ -228,8 +179,8 @@ test "when an asset is picked up just as it's condemned, exactly one of the two 
 
 test "an asset is never unused while the sender's release races with the receipt" {
   with_server(() => {
-    own = id_in(send("ann", "REGISTER frame"))
-    handoff = id_in(send("ann", "PASS frame bo"))
+    own = create("ann", "REGISTER frame")
+    handoff = create("ann", "PASS frame bo")
     replies = race([
       ("ann", "RELEASE {own}"),
       ("bo", "CONFIRM {handoff}"),
@@ -243,10 +194,10 @@ test "an asset is never unused while the sender's release races with the receipt
 test "a WRAP that races with its workstation's newer holds never ends them" {
   with_server(() => {
     for program in ["viewer", "inbox"] { expect send(program, "AUTH {token_of("bo")}") == "OK" }
-    own = id_in(send("ann", "REGISTER take/scan"))
-    handoff = id_in(send("ann", "PASS take/scan bo"))
-    _ = id_in(send("bo", "REGISTER take/frame"))
-    last = id_in(send("bo", "REGISTER take/scene"))
+    own = create("ann", "REGISTER take/scan")
+    handoff = create("ann", "PASS take/scan bo")
+    create("bo", "REGISTER take/frame")
+    last = create("bo", "REGISTER take/scene")
     replies = race([
       ("bo", "WRAP take/ {last}"),
       ("ann", "WRAP take/ {own}"),
@@ -261,7 +212,7 @@ test "a WRAP that races with its workstation's newer holds never ends them" {
 
 test "requests that race with a retirement leave the retired workstation nothing" {
   with_server(() => {
-    _ = id_in(send("ann", "REGISTER frame"))
+    create("ann", "REGISTER frame")
     replies = race([("ann", "PASS frame bo"), ("bo", "HOLD frame"), ("operator", "RETIRE bo")])
     expect replies[2] == "OK {replies[..2].count(reply => reply != "ERR retired")}"
     expect send("operator", "REFERENCES bo") == "OK 0"
@@ -270,8 +221,8 @@ test "requests that race with a retirement leave the retired workstation nothing
 
 test "a listing shows one moment, while a size and a retirement race with it" {
   with_server(() => {
-    _ = id_in(send("ann", "REGISTER frame"))
-    _ = id_in(send("bo", "HOLD frame"))
+    create("ann", "REGISTER frame")
+    create("bo", "HOLD frame")
     expect send("ann", "SIZE frame 1") == "OK"
     replies = race([("bo", "SIZE frame 20"), ("operator", "RETIRE bo"), ("cy", "KEEPS")])
     expect replies[0] is "OK" | "ERR retired"
@@ -301,8 +252,7 @@ fn send_and_cut_power(caller: Str, request: Str) -> ignorable Text {
   expect reply.starts_with("OK") and after != before
 
   power_loss()
-  start([])
-  reconnect(["operator"])
+  restart(["operator"])
   expect survey() == after
   reply
 }
@@ -330,13 +280,12 @@ test "every kind of change survives a power cut" {
 
 test "whatever fails during a hold, a later one gets a newer id" {
   with_server(() => {
-    first = id_in(send("ann", "REGISTER frame"))
+    first = create("ann", "REGISTER frame")
     reply = simulate(() => send("ann", "HOLD frame"))
     power_loss()
     move_clock(-1h)
-    start([])
-    expect send("ann-again", "AUTH {token_of("ann")}") == "OK"
-    newest = id_in(send("ann-again", "HOLD frame"))
+    restart(["ann"])
+    newest = create("ann", "HOLD frame")
     expect newest > if reply.starts_with("OK ") { id_in(reply) } else { first }
   })
 }
@@ -350,8 +299,7 @@ test "a hold that may have been saved can't turn up on a condemned asset" {
     expect send("operator", "CONDEMN frame") == "OK 1\nframe"
 
     power_loss()
-    start([])
-    reconnect()
+    restart()
     expect send("operator", "REFERENCES bo") == "OK 0"
     expect send("operator", "CONDEMNED") == "OK 1\nframe"
   })
@@ -359,13 +307,12 @@ test "a hold that may have been saved can't turn up on a condemned asset" {
 
 test "a release from before a power cut can't cancel a newer reference, even if the clock goes back" {
   with_server(() => {
-    older = id_in(send("ann", "REGISTER frame"))
+    older = create("ann", "REGISTER frame")
     expect send("ann", "RELEASE {older}") == "OK"
     power_loss()
     move_clock(-1h)
-    start([])
-    reconnect()
-    newer = id_in(send("ann", "HOLD frame"))
+    restart()
+    newer = create("ann", "HOLD frame")
     expect send("ann", "RELEASE {older}") == "ERR stale"
     expect send("ann", "WHY frame") == "OK 1\nhold {newer} ann frame"
   })
@@ -375,31 +322,29 @@ test "ids keep rising after a clock that was years fast is put right" {
   restarts = each(false, true)
   with_server(() => {
     move_clock(24h * 3_650)
-    older = id_in(send("ann", "REGISTER frame"))
+    older = create("ann", "REGISTER frame")
     move_clock(-24h * 3_650)
     if restarts {
       send_sigterm()
-      start([])
-      reconnect()
+      restart()
     }
 
-    expect id_in(send("ann", "HOLD frame")) > older
+    expect create("ann", "HOLD frame") > older
   })
 }
 
 test "whatever fails during a handoff, the asset is kept and each answered step is saved" {
   with_server(() => {
-    own = id_in(send("ann", "REGISTER frame"))
+    own = create("ann", "REGISTER frame")
     (passed, released) = simulate(() => {
       reply = send("ann", "PASS frame bo")
       (reply, reply.starts_with("OK ") and send("ann", "RELEASE {own}") == "OK")
     })
 
     power_loss()
-    start([])
-    expect send("reader", "AUTH {token_of("operator")}") == "OK"
-    expect send("reader", "UNUSED") == "OK 0"
-    lines = lines_in(send("reader", "REFERENCES ann"))
+    restart(["operator"])
+    expect send("operator", "UNUSED") == "OK 0"
+    lines = listing("REFERENCES ann")
     if passed.starts_with("OK ") { expect lines.has("handoff {id_in(passed)} ann bo frame") }
     if passed == "ERR unsaved" { expect lines == ["hold {own} ann frame"] }
     if released { expect lines.size == 1 }
@@ -410,15 +355,15 @@ test "whatever fails, a group is condemned whole or not at all" {
   order = each("CONDEMN frame", "SWEEP /")
   with_server(() => {
     register_unused("frame")
-    scene = id_in(send("ann", "REGISTER scene"))
-    _ = id_in(send("ann", "LINK scene frame"))
+    scene = create("ann", "REGISTER scene")
+    create("ann", "LINK scene frame")
     expect send("ann", "RELEASE {scene}") == "OK"
     reply = simulate(() => send("operator", order))
     wait(10s)  // If its connection was reset, the order may still be on its way to the disk.
 
-    expect send("reader", "AUTH {token_of("operator")}") == "OK"
+    reconnect(["operator"])
     both = "OK 2\nframe\nscene"
-    listings = [send("reader", "CONDEMNED"), send("reader", "UNUSED")]
+    listings = [send("operator", "CONDEMNED"), send("operator", "UNUSED")]
     expect listings == [both, "OK 0"]
       or (listings == ["OK 0", both] and not reply.starts_with("OK"))
   })
@@ -426,14 +371,13 @@ test "whatever fails, a group is condemned whole or not at all" {
 
 test "whatever fails, a folder is wrapped whole or not at all" {
   with_server(() => {
-    _ = id_in(send("ann", "REGISTER take/1"))
-    last = id_in(send("ann", "REGISTER take/2"))
+    create("ann", "REGISTER take/1")
+    last = create("ann", "REGISTER take/2")
     reply = simulate(() => send("ann", "WRAP take/ {last}"))
 
     power_loss()
-    start([])
-    expect send("reader", "AUTH {token_of("operator")}") == "OK"
-    unused = send("reader", "UNUSED")
+    restart(["operator"])
+    unused = send("operator", "UNUSED")
     expect (unused == "OK 2\ntake/1\ntake/2" and reply != "ERR unsaved")
       or (unused == "OK 0" and not reply.starts_with("OK"))
   })
@@ -441,9 +385,9 @@ test "whatever fails, a folder is wrapped whole or not at all" {
 
 test "a WRAP from before a power cut can't cancel a handoff that was confirmed after its hold" {
   with_server(() => {
-    _ = id_in(send("ann", "REGISTER frame"))
-    handoffs = List.filled_by(2, _ => id_in(send("ann", "PASS frame bo")))
-    last = id_in(send("bo", "HOLD frame"))
+    create("ann", "REGISTER frame")
+    handoffs = List.filled_by(2, _ => create("ann", "PASS frame bo"))
+    last = create("bo", "HOLD frame")
     for id in handoffs {
       expect send("bo", "CONFIRM {id}") == "OK"
       power_loss()
@@ -458,7 +402,7 @@ test "a WRAP from before a power cut can't cancel a handoff that was confirmed a
 
 test "a release that can't be saved doesn't make an asset unused" {
   with_server(() => {
-    id = id_in(send("ann", "REGISTER frame"))
+    id = create("ann", "REGISTER frame")
     set_disk_fault(:full)
     expect send("ann", "RELEASE {id}") == "ERR unsaved"
     expect send("operator", "UNUSED") == "OK 0"
@@ -483,7 +427,7 @@ test "a line that's cut off isn't taken for a request about a shorter name" {
 fn stop_reading(name: Str) {
   // A listing has to be over 64 KB, or the connection's buffer takes it and its turn is over.
   asset = "x".repeat(255)
-  _ = id_in(send(name, "REGISTER {asset}"))
+  create(name, "REGISTER {asset}")
   expect send(name, List.filled(250, "HOLD {asset}").join("\n")).lines().size == 250
 
   // The slow disk delays the replies until it has stopped listening for them.
@@ -496,7 +440,7 @@ fn stop_reading(name: Str) {
 test "a client that stops reading holds up no change, and its own machine's queries only for a while" {
   with_server(() => {
     stop_reading("ann")
-    _ = id_in(send("bo", "REGISTER frame"))
+    create("bo", "REGISTER frame")
     expect write_bytes("bo", "UNUSED\n", 40s).bytes() == "ERR busy\n"
     wait(2m)
     expect send("bo", "UNUSED") == "OK 0"
@@ -506,7 +450,7 @@ test "a client that stops reading holds up no change, and its own machine's quer
 test "a reply isn't held back while the request after it waits for the disk" {
   first = each("HOLD frame", "HOLD missing", "UNUSED")
   with_server(() => {
-    _ = id_in(send("ann", "REGISTER frame"))
+    create("ann", "REGISTER frame")
     set_disk_fault(:slow(1s))
     expect send("ann", "{first}\nREGISTER scan").lines().size == 1
   })
@@ -541,21 +485,9 @@ fn put_back(backup: Backup) {
   for path, contents in backup { scenarios.write_file(path, contents) }
 }
 
-fn command_line(is_restored: Bool) -> List<Text> {
-  var words = arguments.map(word => "{word}")
-  if is_restored { words.push("--restored") }
-  words
-}
-
-// Starts the server, and signs these callers in again.
-fn restart(names: [Str] = callers, is_restored: Bool = false) {
-  start(command_line(is_restored))
-  reconnect(names)
-}
-
-// Returns the lines of WORKSTATIONS without their times.
-fn statuses() -> List<Text> {
-  lines_in(send("operator", "WORKSTATIONS")).map(line => "{line.cut_last(' ').0}")
+fn restore(backup: Backup, names: [Str] = callers) {
+  put_back(backup)
+  restart(names, is_restored: true)
 }
 
 test "an asset that was picked up since the backup isn't offered for deletion" {
@@ -563,11 +495,10 @@ test "an asset that was picked up since the backup isn't offered for deletion" {
   with_server(() => {
     register_unused("frame")
     backup = back_up()
-    _ = id_in(send("bo", "HOLD frame"))
+    create("bo", "HOLD frame")
     expect send("operator", "CONDEMN frame") == "ERR in_use"
 
-    put_back(backup)
-    restart(is_restored: true)
+    restore(backup)
     expect send("operator", request) == "ERR recovering"
   })
 }
@@ -578,10 +509,9 @@ test "a name that has been given to a new file since the backup isn't listed as 
     expect send("operator", "CONDEMN frame") == "OK 1\nframe"
     backup = back_up()
     expect send("operator", "FORGET frame") == "OK"
-    _ = id_in(send("ann", "REGISTER frame"))
+    create("ann", "REGISTER frame")
 
-    put_back(backup)
-    restart(is_restored: true)
+    restore(backup)
     expect send("operator", "CONDEMNED") == "ERR recovering"
   })
 }
@@ -593,11 +523,10 @@ test "a studio catches up after a restore, through a crash and changes to its to
     for asset in ["a.exr", "b.exr", "c.exr"] { register_unused(asset) }
     expect send("operator", "CONDEMN c.exr") == "OK 1\nc.exr"
     backup = back_up(first)
-    _ = id_in(send("bo", "HOLD a.exr"))
+    create("bo", "HOLD a.exr")
     expect send("operator", "FORGET c.exr") == "OK"
-    _ = id_in(send("ann", "REGISTER c.exr"))
-    put_back(backup)
-    restart(first, is_restored: true)
+    create("ann", "REGISTER c.exr")
+    restore(backup, first)
     for request in ["UNUSED", "CONDEMNED", "CONDEMN a.exr", "CONDEMN nothing.exr", "WHY a.exr"] {
       expect send("operator", request) == "ERR recovering"
     }
@@ -606,7 +535,7 @@ test "a studio catches up after a restore, through a crash and changes to its to
     expect statuses() == ["ann recovering 0", "bo recovering 0"]
 
     // Bo catches up.
-    hold = id_in(send("bo", "HOLD a.exr"))
+    hold = create("bo", "HOLD a.exr")
     expect send("bo", "WHY a.exr") == "OK 1\nhold {hold} bo a.exr"
     for _ in 0..2 { expect send("bo", "READY") == "OK" }
     expect send("operator", "READY") == "ERR forbidden"
@@ -621,7 +550,7 @@ test "a studio catches up after a restore, through a crash and changes to its to
     // Ann catches up, once the name of her new file has been freed.
     expect send("ann", "REGISTER c.exr") == "ERR condemned"
     expect send("operator", "FORGET c.exr") == "OK"
-    _ = id_in(send("ann", "REGISTER c.exr"))
+    create("ann", "REGISTER c.exr")
     expect send("ann", "READY") == "OK"
     expect send("operator", "UNUSED") == "OK 1\nb.exr"
     expect send("operator", "CONDEMNED") == "OK 0"
@@ -631,8 +560,8 @@ test "a studio catches up after a restore, through a crash and changes to its to
     scenarios.write_file("tokens", tokens_for(callers))
     restart(first, is_restored: true)
     expect statuses() == ["ann recovering 1", "bo recovering 1", "cy recovering 0"]
-    _ = id_in(send("bo", "PASS a.exr cy"))
-    for name in ["ann", "bo"] { expect send(name, "READY") == "OK" }
+    create("bo", "PASS a.exr cy")
+    send_ready(["ann", "bo"])
     expect send("operator", "UNUSED") == "ERR recovering"
     expect send("operator", "RETIRE cy") == "OK 1"
     expect send("operator", "UNUSED") == "OK 1\nb.exr"
@@ -640,7 +569,7 @@ test "a studio catches up after a restore, through a crash and changes to its to
     // Cy stays retired at the one after.
     restart(first, is_restored: true)
     expect statuses() == ["ann recovering 1", "bo recovering 1", "cy retired 0"]
-    for name in ["ann", "bo"] { expect send(name, "READY") == "OK" }
+    send_ready(["ann", "bo"])
     expect send("operator", "CONDEMN b.exr") == "OK 1\nb.exr"
 
     // Di is new at an ordinary start.
@@ -728,10 +657,9 @@ test "a release of a reference that a restore lost can't cancel the one that's d
     register_unused("frame")
     move_clock(-24h)
     backup = back_up()
-    lost = id_in(send("bo", "HOLD frame"))
-    put_back(backup)
-    restart(is_restored: true)
-    newer = id_in(send("bo", "HOLD frame"))
+    lost = create("bo", "HOLD frame")
+    restore(backup)
+    newer = create("bo", "HOLD frame")
     expect send("bo", "RELEASE {lost}") == "ERR stale"
     expect send("bo", "WHY frame") == "OK 1\nhold {newer} bo frame"
   })
@@ -742,19 +670,17 @@ test "with DATA_THERE=1, the server refuses a missing data folder" {
     start(["DATA_THERE=1"])
     reconnect()
     put_back(Map())
-    run = scenarios.run_command("DATA_THERE=1 {arguments.join(" ")}")
+    run = scenarios.run_command("DATA_THERE=1 {command_line().join(" ")}")
     expect run.exit_code == 2 and run.stderr.contains("DATA_THERE")
   })
 }
 
 // ## Clearing up
 
-fn listing(request: Str) -> List<Text> { lines_in(send("operator", request)) }
-
 // Leaves Bo holding a.exr, Ann holding c.exr, b.exr condemned and Cy retired.
 fn set_up_studio() {
-  _ = id_in(send("bo", "REGISTER a.exr"))
-  _ = id_in(send("ann", "REGISTER c.exr"))
+  create("bo", "REGISTER a.exr")
+  create("ann", "REGISTER c.exr")
   register_unused("b.exr")
   expect listing("CONDEMN b.exr") == ["b.exr"]
   expect send("operator", "RETIRE cy") == "OK 0"
@@ -762,7 +688,7 @@ fn set_up_studio() {
 
 // Ann sizes and links an episode, passes its cut to Bo, and lets go of it all.
 fn shoot_episode() {
-  var holds: List<Text> = [id_in(send("ann", "REGISTER ep1/cut"))]
+  var holds: List<Text> = [create("ann", "REGISTER ep1/cut")]
   sizes = [
     ("ep1/sh1/take", 1),
     ("ep1/sh1/1.exr", 20),
@@ -772,7 +698,7 @@ fn shoot_episode() {
     ("sets/kitchen", 600_000),
   ]
   for (asset, bytes) in sizes {
-    holds.push(id_in(send("ann", "REGISTER {asset}")))
+    holds.push(create("ann", "REGISTER {asset}"))
     expect send("ann", "SIZE {asset} {bytes}") == "OK"
   }
 
@@ -785,8 +711,8 @@ fn shoot_episode() {
     "ep10/promo ep1/sh1/2.exr",
     "ep1/cut ep1/sh2/1.exr",
   ]
-  for ends in links { _ = id_in(send("ann", "LINK {ends}")) }
-  _ = id_in(send("ann", "PASS ep1/cut bo"))
+  for ends in links { create("ann", "LINK {ends}") }
+  create("ann", "PASS ep1/cut bo")
   for id in holds { expect send("ann", "RELEASE {id}") == "OK" }
 }
 
@@ -815,7 +741,7 @@ test "a studio sees where its space goes and clears it, through a crash and a re
     // Bo keeps the cut's frame alone, until Di holds it too.
     expect listing("KEEPS bo") == ["a.exr 0", "ep1/cut unsized", "ep1/sh2/1.exr 4000"]
     expect listing("KEEPS") == ["ann 1 0", "bo 3 4000", "di 0 0"]
-    _ = id_in(send("di", "HOLD ep1/sh2/1.exr"))
+    create("di", "HOLD ep1/sh2/1.exr")
     expect listing("KEEPS") == ["ann 1 0", "bo 2 0", "di 0 0"]
     expect listing("KEEPS cy") == []
     expect send("ann", "KEEPS zed") == "ERR missing"
@@ -836,7 +762,7 @@ test "a studio sees where its space goes and clears it, through a crash and a re
     expect listing("SPACE ep1/")
       == ["ep1/ 4000 300 21 1", "ep1/sh1/ 0 300 21 0", "ep1/sh2/ 4000 0 0 0"]
     expect send("operator", "FORGET ep1/sh1/1.exr") == "OK"
-    _ = id_in(send("di", "REGISTER ep1/sh1/1.exr"))
+    create("di", "REGISTER ep1/sh1/1.exr")
     expect listing("SPACE ep1/sh1/") == ["ep1/sh1/ 0 300 1 1"]
 
     // Of these requests, only SIZE works during a recovery.
@@ -850,7 +776,7 @@ test "a studio sees where its space goes and clears it, through a crash and a re
     expect send("ann", "SWEEP ep2/") == "ERR forbidden"
     expect send("operator", "SWEEP ep2") == "ERR invalid"
     expect send("di", "SIZE ep1/sh1/1.exr 999999999999999") == "OK"
-    for name in ["ann", "bo", "di"] { expect send(name, "READY") == "OK" }
+    send_ready(["ann", "bo", "di"])
     expect listing("KEEPS di") == ["ep1/sh1/1.exr 999999999999999"]
 
     expect send("operator", "RETIRE bo") == "OK 2"
@@ -868,20 +794,20 @@ test "a studio sees where its space goes and clears it, through a crash and a re
 test "a studio wraps its finished takes, through a crash and a restore" {
   names: [Str] = ["ann", "di", "operator"]
   with_callers(names, () => {
-    still = id_in(send("ann", "REGISTER c.exr"))
-    for asset in ["ep1/sh2/1.exr", "ep1/sh1/1.exr"] { _ = id_in(send("di", "REGISTER {asset}")) }
+    still = create("ann", "REGISTER c.exr")
+    for asset in ["ep1/sh2/1.exr", "ep1/sh1/1.exr"] { create("di", "REGISTER {asset}") }
 
     // Ann shoots two takes, and passes the first to Di.
-    _ = id_in(send("ann", "REGISTER ep2/sh1/take"))
+    create("ann", "REGISTER ep2/sh1/take")
     for (asset, bytes) in [("ep2/sh1/1.exr", 20), ("ep2/sh1/raw/1.cr3", 300)] {
-      _ = id_in(send("ann", "REGISTER {asset}"))
+      create("ann", "REGISTER {asset}")
       expect send("ann", "SIZE {asset} {bytes}") == "OK"
     }
 
-    next_take = id_in(send("ann", "REGISTER ep2/sh10/1.exr"))
-    _ = id_in(send("ann", "LINK ep2/sh1/take ep2/sh1/1.exr"))
-    last = id_in(send("ann", "HOLD ep2/sh1/1.exr"))
-    handoff = id_in(send("ann", "PASS ep2/sh1/take di"))
+    next_take = create("ann", "REGISTER ep2/sh10/1.exr")
+    create("ann", "LINK ep2/sh1/take ep2/sh1/1.exr")
+    last = create("ann", "HOLD ep2/sh1/1.exr")
+    handoff = create("ann", "PASS ep2/sh1/take di")
     expect send("operator", "WRAP ep2/sh1/ {last}") == "ERR forbidden"
     expect send("ann", "WRAP ep2/sh1 {last}") == "ERR invalid"
     expect send("ann", "WRAP ep2/sh10/ {last}") == "ERR stale"
@@ -905,35 +831,24 @@ test "a studio wraps its finished takes, through a crash and a restore" {
     expect listing("UNUSED") == ["ep2/sh1/raw/1.cr3"]
 
     // Di wraps the episode while the second take is on its way to her.
-    on_its_way = id_in(send("ann", "PASS ep2/sh10/1.exr di"))
+    on_its_way = create("ann", "PASS ep2/sh10/1.exr di")
     expect send("di", "CONFIRM {handoff}") == "OK"
-    expect send("di", "WRAP ep2/ {id_in(send("di", "REGISTER ep2/sh1/comp.exr"))}") == "OK 2"
+    expect send("di", "WRAP ep2/ {create("di", "REGISTER ep2/sh1/comp.exr")}") == "OK 2"
     expect listing("UNUSED")
       == ["ep2/sh1/1.exr", "ep2/sh1/comp.exr", "ep2/sh1/raw/1.cr3", "ep2/sh1/take"]
     expect send("di", "CONFIRM {on_its_way}") == "OK"
 
     // WRAP works during a recovery, and doesn't end it.
     restart(names, is_restored: true)
-    expect send("di", "WRAP / {id_in(send("di", "HOLD c.exr"))}") == "OK 4"
+    expect send("di", "WRAP / {create("di", "HOLD c.exr")}") == "OK 4"
     expect statuses() == ["ann recovering 2", "di recovering 0"]
-    for name in ["ann", "di"] { expect send(name, "READY") == "OK" }
+    send_ready(["ann", "di"])
     expect listing("UNUSED ep1/") == ["ep1/sh1/1.exr", "ep1/sh2/1.exr"]
     expect listing("KEEPS") == ["ann 2 0", "di 0 0"]
   })
 }
 
 // ## Ids after a restore
-
-const ann_and_di: [Str] = ["ann", "di", "operator"]
-
-fn restore(backup: Backup) {
-  put_back(backup)
-  restart(ann_and_di, is_restored: true)
-}
-
-fn both_send_ready() {
-  for name in ["ann", "di"] { expect send(name, "READY") == "OK" }
-}
 
 // Expects a listing of just this line, which has ID in place of its id, and returns that id.
 fn listed_id(query: Str, line: Str) -> Text {
@@ -947,18 +862,18 @@ test "a release from before a restore is stale, even if the same backup is resto
   clock_error = each(0h, 24h)  // A clock that's behind the backup's ids can't tell restores apart.
   with_callers(ann_and_di, () => {
     move_clock(clock_error)
-    hold = id_in(send("ann", "REGISTER f/1"))
-    _ = id_in(send("ann", "REGISTER g/scene"))
+    hold = create("ann", "REGISTER f/1")
+    create("ann", "REGISTER g/scene")
     register_unused("g/1")
-    link = id_in(send("ann", "LINK g/scene g/1"))
+    link = create("ann", "LINK g/scene g/1")
     move_clock(-clock_error)
     backup = back_up(ann_and_di)
-    for request in ["HOLD f/1", "LINK g/scene g/1"] { _ = id_in(send("ann", request)) }
+    for request in ["HOLD f/1", "LINK g/scene g/1"] { create("ann", request) }
 
     var holds: List<Text> = [hold], links: List<Text> = [link]
     for _ in 0..2 {
-      restore(backup)
-      both_send_ready()
+      restore(backup, ann_and_di)
+      send_ready(["ann", "di"])
       for id in holds {
         for verb in ["RELEASE", "WRAP f/"] { expect send("ann", "{verb} {id}") == "ERR stale" }
       }
@@ -982,21 +897,21 @@ test "a release from before a restore is stale, even if the same backup is resto
 
 test "a handoff that a restore brings back is finished only by its new id" {
   with_callers(ann_and_di, () => {
-    own = id_in(send("ann", "REGISTER t/take"))
-    earlier = id_in(send("ann", "PASS t/take di"))
+    own = create("ann", "REGISTER t/take")
+    earlier = create("ann", "PASS t/take di")
     expect send("ann", "RELEASE {own}") == "OK"
     backup = back_up(ann_and_di)
     expect send("di", "CONFIRM {earlier}") == "OK"
     expect send("di", "WRAP t/ {earlier}") == "OK 1"
-    _ = id_in(send("di", "REGISTER t/new"))
+    create("di", "REGISTER t/new")
 
-    restore(backup)
-    _ = id_in(send("di", "REGISTER t/new"))
+    restore(backup, ann_and_di)
+    create("di", "REGISTER t/new")
     for verb in ["CONFIRM", "DECLINE"] { expect send("di", "{verb} {earlier}") == "ERR stale" }
     renewed = listed_id("REFERENCES ann", "handoff ID ann di t/take")
     expect listing("REFERENCES di").has("handoff {renewed} ann di t/take")
     expect send("di", "CONFIRM {renewed}") == "OK"
-    both_send_ready()
+    send_ready(["ann", "di"])
     expect send("di", "WRAP t/ {earlier}") == "ERR stale"
     expect listing("UNUSED t/") == []
     expect send("di", "RELEASE {renewed}") == "OK"
@@ -1006,16 +921,16 @@ test "a handoff that a restore brings back is finished only by its new id" {
 
 test "holds keep their order for WRAP through a restore" {
   with_callers(ann_and_di, () => {
-    own = id_in(send("ann", "REGISTER w/1"))
-    handoff = id_in(send("ann", "PASS w/1 di"))
+    own = create("ann", "REGISTER w/1")
+    handoff = create("ann", "PASS w/1 di")
     expect send("ann", "RELEASE {own}") == "OK"
     for request in ["REGISTER w/2", "CONFIRM {handoff}", "REGISTER w/3"] {
       expect send("di", request).starts_with("OK")
     }
 
     restart(ann_and_di, is_restored: true)
-    _ = id_in(send("di", "REGISTER w/4"))
-    both_send_ready()
+    create("di", "REGISTER w/4")
+    send_ready(["ann", "di"])
     renewed = listed_id("WHY w/1", "hold ID di w/1")
     expect renewed != handoff
     expect send("di", "WRAP w/ {renewed}") == "OK 2"
@@ -1025,10 +940,10 @@ test "holds keep their order for WRAP through a restore" {
 
 test "UNLINK checks its source and its caller's hold before an id that a restore made stale" {
   with_callers(ann_and_di, () => {
-    for asset in ["k/a", "k/A"] { _ = id_in(send("ann", "REGISTER {asset}")) }
-    link = id_in(send("ann", "LINK k/a k/A"))
+    for asset in ["k/a", "k/A"] { create("ann", "REGISTER {asset}") }
+    link = create("ann", "LINK k/a k/A")
     restart(ann_and_di, is_restored: true)
-    both_send_ready()
+    send_ready(["ann", "di"])
     expect send("di", "UNLINK k/none k/A {link}") == "ERR missing"
     expect send("di", "UNLINK k/a k/A {link}") == "ERR not_held"
     expect send("ann", "UNLINK k/a k/A {link}") == "ERR stale"
