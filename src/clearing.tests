@@ -1,18 +1,29 @@
 // Scenes in which a studio finishes its work and clears its disks.
 import server/scenarios { checkpoint, kill }
 import ./scenes {
-  create, listing, register_unused, restart, send, send_ready, statuses, with_callers,
+  ann_and_di, create, listing, register_unused, restart, send, send_ready, statuses, with_callers,
+  with_server,
 }
 
 with scenarios
 
-// Leaves Bo holding a.exr, Ann holding c.exr, b.exr condemned and Cy retired.
-fn set_up_studio() {
-  create("bo", "REGISTER a.exr")
-  create("ann", "REGISTER c.exr")
-  register_unused("b.exr")
-  expect listing("CONDEMN b.exr") == ["b.exr"]
-  expect send("operator", "RETIRE cy") == "OK 0"
+test "SIZE takes a valid number, from a workstation that holds the asset" {
+  with_server(() => {
+    create("ann", "REGISTER cut")
+    create("ann", "PASS cut bo")
+    create("cy", "REGISTER scan")
+    register_unused("board")
+    expect listing("CONDEMN board") == ["board"]
+    for bytes in ["-1", "1000000000000000"] {
+      expect send("ann", "SIZE cut {bytes}") == "ERR invalid"
+    }
+
+    for name in ["bo", "cy"] { expect send(name, "SIZE cut 5") == "ERR not_held" }
+    expect send("ann", "SIZE board 5") == "ERR condemned"
+    expect send("ann", "SIZE nothing 5") == "ERR missing"
+    expect send("operator", "SIZE cut 5") == "ERR forbidden"
+    expect listing("SPACE /") == ["/ 0 0 0 3"]
+  })
 }
 
 // Ann sizes and links an episode, passes its cut to Bo, and lets go of it all.
@@ -48,27 +59,23 @@ fn shoot_episode() {
 test "a studio sees where its space goes and clears it, through a crash and a restore" {
   remaining: [Str] = ["ann", "bo", "di", "operator"]
   with_callers(["ann", "bo", "cy", "di", "operator"], () => {
-    set_up_studio()
     shoot_episode()
-    for bytes in ["-1", "1000000000000000"] {
-      expect send("ann", "SIZE c.exr {bytes}") == "ERR invalid"
-    }
 
-    expect send("ann", "SIZE a.exr 5") == "ERR not_held"
-    expect send("ann", "SIZE b.exr 5") == "ERR condemned"
-    expect send("ann", "SIZE nothing 5") == "ERR missing"
-    expect send("operator", "SIZE c.exr 5") == "ERR forbidden"
-    expect send("bo", "SIZE a.exr 0") == "OK"
-    expect send("bo", "SIZE ep1/cut 5") == "ERR not_held"
-
+    // The totals also cover assets that are in no folder, whether empty, unsized or condemned.
+    create("bo", "REGISTER animatic")
+    expect send("bo", "SIZE animatic 0") == "OK"
+    create("ann", "REGISTER credits")
+    register_unused("board")
+    expect listing("CONDEMN board") == ["board"]
     expect listing("SPACE /")
       == ["/ 4000 650321 0 3", "ep1/ 4000 321 0 1", "ep10/ 0 50000 0 0", "sets/ 0 600000 0 0"]
     expect listing("SPACE ep2/") == ["ep2/ 0 0 0 0"]
     for query in ["SPACE ep1", "UNUSED ep1//"] { expect send("ann", query) == "ERR invalid" }
     expect listing("UNUSED ep1/") == ["ep1/sh1/1.exr", "ep1/sh1/2.exr", "ep1/sh1/take"]
 
-    // Bo keeps the cut's frame alone, until Di holds it too.
-    expect listing("KEEPS bo") == ["a.exr 0", "ep1/cut unsized", "ep1/sh2/1.exr 4000"]
+    // Bo keeps the cut's frame alone, until Di holds it too. Cy is retired, and keeps nothing.
+    expect send("operator", "RETIRE cy") == "OK 0"
+    expect listing("KEEPS bo") == ["animatic 0", "ep1/cut unsized", "ep1/sh2/1.exr 4000"]
     expect listing("KEEPS") == ["ann 1 0", "bo 3 4000", "di 0 0"]
     create("di", "HOLD ep1/sh2/1.exr")
     expect listing("KEEPS") == ["ann 1 0", "bo 2 0", "di 0 0"]
@@ -109,7 +116,8 @@ test "a studio sees where its space goes and clears it, through a crash and a re
     expect listing("KEEPS di") == ["ep1/sh1/1.exr 999999999999999"]
 
     expect send("operator", "RETIRE bo") == "OK 2"
-    expect listing("SWEEP /") == ["a.exr", "ep1/cut", "ep1/sh1/2.exr", "ep10/promo", "sets/kitchen"]
+    expect listing("SWEEP /")
+      == ["animatic", "ep1/cut", "ep1/sh1/2.exr", "ep10/promo", "sets/kitchen"]
     expect listing("KEEPS") == ["ann 1 0", "di 2 1000000000003999"]
     expect listing("SPACE /") == [
       "/ 1000000000003999 0 650301 3",
@@ -121,8 +129,7 @@ test "a studio sees where its space goes and clears it, through a crash and a re
 }
 
 test "a studio wraps its finished takes, through a crash and a restore" {
-  names: [Str] = ["ann", "di", "operator"]
-  with_callers(names, () => {
+  with_callers(ann_and_di, () => {
     still = create("ann", "REGISTER c.exr")
     for asset in ["ep1/sh2/1.exr", "ep1/sh1/1.exr"] { create("di", "REGISTER {asset}") }
 
@@ -155,7 +162,7 @@ test "a studio wraps its finished takes, through a crash and a restore" {
     expect listing("SPACE ep2/sh1/") == ["ep2/sh1/ 20 300 0 1", "ep2/sh1/raw/ 0 300 0 0"]
 
     kill()
-    restart(names)
+    restart(ann_and_di)
     for verb in ["WRAP ep2/sh1/", "RELEASE"] { expect send("ann", "{verb} {last}") == "ERR stale" }
     expect listing("UNUSED") == ["ep2/sh1/raw/1.cr3"]
 
@@ -168,7 +175,7 @@ test "a studio wraps its finished takes, through a crash and a restore" {
     expect send("di", "CONFIRM {on_its_way}") == "OK"
 
     // WRAP works during a recovery, and doesn't end it.
-    restart(names, is_restored: true)
+    restart(ann_and_di, is_restored: true)
     expect send("di", "WRAP / {create("di", "HOLD c.exr")}") == "OK 4"
     expect statuses() == ["ann recovering 2", "di recovering 0"]
     send_ready(["ann", "di"])
