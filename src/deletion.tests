@@ -1,17 +1,7 @@
-import ./helpers { Studio }
-
-// A scene and a scan use each other, and the scan uses a frame. Nobody holds any of them.
-fn studio_with_abandoned_scene() -> Studio {
-  var studio = Studio()
-  ids = ["scene", "scan", "frame"].map(name => studio.create("ann", "REGISTER {name}"))
-  for ends in ["scene scan", "scan scene", "scan frame"] { studio.create("ann", "LINK {ends}") }
-  for id in ids { expect studio.send("ann", "RELEASE {id}") == "OK" }
-
-  studio
-}
+import ./helpers { scene_links, Studio, studio_with_links }
 
 test "an asset that's picked up after it was listed can't be condemned" {
-  var studio = studio_with_abandoned_scene()
+  var studio = studio_with_links(scene_links)
   expect studio.list("UNUSED") == ["frame", "scan", "scene"]
   studio.create("bo", "HOLD scene")
   expect studio.send("operator", "CONDEMN frame") == "ERR in_use"
@@ -20,7 +10,7 @@ test "an asset that's picked up after it was listed can't be condemned" {
 }
 
 test "an asset is condemned along with those that use it, but not those that it uses" {
-  var studio = studio_with_abandoned_scene()
+  var studio = studio_with_links(scene_links)
   expect studio.list("CONDEMN scene") == ["scene", "scan"]
   expect studio.list("CONDEMNED") == ["scan", "scene"]
   expect studio.list("UNUSED") == ["frame"]
@@ -28,7 +18,7 @@ test "an asset is condemned along with those that use it, but not those that it 
 }
 
 test "nobody can start to depend on a condemned asset" {
-  var studio = studio_with_abandoned_scene()
+  var studio = studio_with_links(scene_links)
   studio.create("bo", "REGISTER trailer")
   expect studio.list("CONDEMN frame") == ["frame", "scan", "scene"]
   request = each("HOLD scene", "LINK trailer frame", "PASS scan cy", "REGISTER frame", "WHY frame")
@@ -36,7 +26,7 @@ test "nobody can start to depend on a condemned asset" {
 }
 
 test "a forgotten name can be registered again, and has none of its old links" {
-  var studio = studio_with_abandoned_scene()
+  var studio = studio_with_links(scene_links)
   _ = studio.list("CONDEMN scan")
   expect studio.send("operator", "FORGET scan") == "OK"
   expect studio.send("bo", "HOLD scan") == "ERR missing"
@@ -46,7 +36,7 @@ test "a forgotten name can be registered again, and has none of its old links" {
 }
 
 test "during a recovery, every CONDEMN that's well formed gets the same refusal" {
-  var studio = studio_with_abandoned_scene()
+  var studio = studio_with_links(scene_links)
   held = studio.create("bo", "REGISTER trailer")
   expect studio.list("CONDEMN scene") == ["scene", "scan"]
   studio.restore()
@@ -65,18 +55,6 @@ test "during a recovery, every CONDEMN that's well formed gets the same refusal"
 
 // ## Sweeping a folder
 
-// Returns a studio with just these links and their assets, none of which is in use.
-fn studio_with_links(links: [Str]) -> Studio {
-  var studio = Studio()
-  for name in Set.of(links.flat_map(ends => ends.words().map(word => "{word}"))) {
-    studio.create("ann", "REGISTER {name}")
-  }
-
-  for ends in links { studio.create("ann", "LINK {ends}") }
-  expect studio.send("operator", "RETIRE ann").starts_with("OK ")
-  studio
-}
-
 test "a sweep takes a folder's cycles, but not what they use outside it" {
   var studio =
     studio_with_links(["ep1/b ep1/sh1/a", "ep1/sh1/a ep1/b", "ep1/b ep10/a", "ep1/a ep1"])
@@ -88,6 +66,7 @@ test "a sweep takes a folder's cycles, but not what they use outside it" {
 
 test "a sweep leaves an unused asset outside the folder whole, however far its links go" {
   var studio = studio_with_links(["ep1/take promo", "promo ep1/a", "ep1/a ep1/b", "ep1/b ep1/c"])
+  expect studio.send("operator", "RETIRE ann") == "OK 0"  // The links that she made outlast her.
   expect studio.list("SWEEP ep1/") == ["ep1/take"]
   expect studio.list("SWEEP /") == ["ep1/a", "ep1/b", "ep1/c", "promo"]
 }

@@ -16,6 +16,20 @@ pub fn Studio.new(quotas: Quotas = Quotas {}) -> Studio {
   Studio { state, quotas }
 }
 
+// Returns a studio with just these links and their assets, none of which is in use.
+pub fn studio_with_links(links: [Str]) -> Studio {
+  var studio = Studio()
+  names = Set.of(links.flat_map(ends => ends.words().map(word => "{word}")))
+  holds = names.map(name => studio.create("ann", "REGISTER {name}"))
+  for ends in links { studio.create("ann", "LINK {ends}") }
+  for id in holds { expect studio.send("ann", "RELEASE {id}") == "OK" }
+
+  studio
+}
+
+// A scene and a scan use each other, and the scan uses a frame.
+pub const scene_links: [Str] = ["scene scan", "scan scene", "scan frame"]
+
 // Does what a start with --restored does.
 pub fn Studio.restore(edit self) {
   @requests += 1

@@ -1,4 +1,4 @@
-import ./helpers { Studio }
+import ./helpers { scene_links, Studio, studio_with_links }
 
 test "an asset is unused once its last reference has been released" {
   var studio = Studio()
@@ -10,26 +10,17 @@ test "an asset is unused once its last reference has been released" {
   expect studio.list("UNUSED") == ["frame"]
 }
 
-// Ann makes a scene and a scan that use each other, and a frame that the scan uses. She's left
-// holding only the scene, and this returns that reference's id.
-fn build_scene(edit studio: Studio) -> Text {
-  ids = ["scene", "scan", "frame"].map(name => studio.create("ann", "REGISTER {name}"))
-  for ends in ["scene scan", "scan scene", "scan frame"] { studio.create("ann", "LINK {ends}") }
-  for id in ids[1..] { expect studio.send("ann", "RELEASE {id}") == "OK" }
-  ids[0]
-}
-
 test "a group that refers only to itself is unused, along with what it uses" {
-  var studio = Studio()
-  id = build_scene(edit studio)
+  var studio = studio_with_links(scene_links)
+  id = studio.create("ann", "HOLD scene")
   expect studio.list("UNUSED") == []
   expect studio.send("ann", "RELEASE {id}") == "OK"
   expect studio.list("UNUSED") == ["frame", "scan", "scene"]
 }
 
 test "an unfinished handoff keeps all that it reaches" {
-  var studio = Studio()
-  id = build_scene(edit studio)
+  var studio = studio_with_links(scene_links)
+  id = studio.create("ann", "HOLD scene")
   handoff = studio.create("ann", "PASS scene bo")
   expect studio.send("ann", "RELEASE {id}") == "OK"
   expect studio.list("UNUSED") == []
