@@ -1,23 +1,11 @@
 // Compares the commands, orders and queries with a slow model that shares none of their code.
 import random
 import ./helpers { id_in, lines_in, Studio }
+import ./listings { Edge, read_links, read_references, Root }
 
 const stations: [Str] = ["ann", "bo", "cy"]
 const files: [Str] = ["a", "a/b", "a/c", "a/d/e", "a.b/c", "ab"]
 const folder_names: [Str] = ["/", "a.b/", "a/", "a/d/", "ab/"]
-
-// A hold has no sender, and an unfinished handoff has one.
-data Root { id: Text, holder: Text, asset: Text, sender: Text? = none }
-data Edge { id: Text, source: Text, target: Text }
-
-fn Root.line(self) -> Text {
-  match @sender {
-    none => "hold {@id} {@holder} {@asset}"
-    some(sender) => "handoff {@id} {sender} {@holder} {@asset}"
-  }
-}
-
-fn Edge.line(self) -> Text { "link {@id} {@source} {@target}" }
 
 data Model {
   quotas: Quotas = Quotas {},
@@ -157,12 +145,18 @@ fn Model.condemn(edit self, group: Set<Text>) {
   @edges.retain(edge => not group.has(edge.source))
 }
 
-// Returns the words of each line in the server's listings of references and links.
-fn Model.listed(self, edit studio: Studio) -> List<List<Text>> {
-  var lines = List<Text>()
-  for name in stations { lines.append(studio.list("REFERENCES {name}")) }
-  for asset in @assets { lines.append(studio.list("LINKS {asset}")) }
-  lines.map(line => line.words().map(word => "{word}"))
+// Returns the id on each line of the server's listings of references and links.
+fn listed_ids(edit studio: Studio, sources: Set<Text>) -> List<Text> {
+  var found = List<Text>()
+  for name in stations {
+    found.append(read_references(edit studio, name).map(root => root.id))
+  }
+
+  for source in sources {
+    found.append(read_links(edit studio, source).map(edge => edge.id))
+  }
+
+  found
 }
 
 // Starts both with --restored, and expects each reference and link to get an id that's new.
@@ -171,10 +165,10 @@ fn Model.restore(edit self, edit studio: Studio) {
     if not @retired.has(name) { @recovering.add(name) }
   }
 
-  before = @listed(edit studio)
+  before = listed_ids(edit studio, @assets)
   studio.restore()
   var new_ids = Map<Text, Text>()
-  for i, words in @listed(edit studio) { new_ids[before[i][1]] = words[1] }
+  for i, id in listed_ids(edit studio, @assets) { new_ids[before[i]] = id }
   for _, id in new_ids { expect @given_ids.add(id) }
   for edit root in @roots {
     root.id = new_ids.get(root.id) else panic("a reference has gone")
@@ -405,14 +399,6 @@ test "whichever backup is restored, all earlier ids are stale, and only ids chan
 // The model isn't restored, so it still knows what's really in use and what each file links to.
 // These functions do just what README.md's steps say. If they did more, they'd hide a gap in them.
 
-fn read_references(edit studio: Studio, name: Str) -> List<Root> {
-  studio.list("REFERENCES {name}").map(line => match line.words().list() {
-    ["hold", id, holder, asset] => Root { id, holder, asset }
-    ["handoff", id, sender, holder, asset] => Root { id, holder, asset, sender }
-    else => panic("each line is a hold or a handoff")
-  })
-}
-
 // Returns the roots that have no partner among the others. After a restore, ids can't pair them.
 fn unmatched(roots: [Root], others: [Root]) -> List<Root> {
   var partners = others.map(other => Root { ..other, id: "" }), left = List<Root>()
@@ -445,15 +431,15 @@ fn Model.check_files(self, edit studio: Studio, name: Str, roots: [Root]) {
     source = copy found.key_at(done)
     hold = take_hold(edit studio, name, source)
     in_file = @edges.filter(edge => edge.source == source).map(edge => edge.target)
-    linked = studio.list("LINKS {source}").map(line => line.words().map(word => "{word}"))
-    for target in in_file.filter(asset => not linked.any(words => words[3] == asset)) {
+    linked = read_links(edit studio, source)
+    for target in in_file.filter(asset => not linked.any(edge => edge.target == asset)) {
       target_hold = take_hold(edit studio, name, target)
       studio.create(name, "LINK {source} {target}")
       release(edit studio, name, target_hold)
     }
 
-    for words in linked.filter(link => not in_file.has(link[3])) {
-      expect studio.send(name, "UNLINK {source} {words[3]} {words[1]}") == "OK"
+    for link in linked.filter(edge => not in_file.has(edge.target)) {
+      expect studio.send(name, "UNLINK {source} {link.target} {link.id}") == "OK"
     }
 
     if @sizes.get(source) is some(bytes) {
