@@ -2,7 +2,7 @@
 import ./assets
 import ./ids
 import ./links
-import ./names { AssetName, Folder, Id, WorkstationName }
+import ./names { AssetName, Id, ShownId, WorkstationName }
 import ./protocol { Command }
 import ./quotas { Quotas }
 import ./references
@@ -34,7 +34,9 @@ pub fn run(
         or (command is :decline(id)
           and is_named(old state, caller, id, key)
           and reference.status is not :held)
-        or (command is :wrap(folder, id) and is_wrapped(old state, caller, folder, id, key))
+        or (command is :wrap(folder, id)
+          and ids.meaning(old state, id) is some(stored)
+          and references.is_wrapped(old state, caller, folder, stored, key))
     }
   } by {
     cases command
@@ -199,7 +201,8 @@ pub fn run(
       "OK {ids.show(state, new_id)}"
     }
     :unlink(source, target, id) => {
-      links.unlink(edit state, caller, source, target, id)
+      // A stale id is UNLINK's last reason to refuse, so it isn't refused here as the others' are.
+      links.unlink(edit state, caller, source, target, ids.meaning(state, id))
       "OK"
     }
     :size(asset, bytes) => {
@@ -268,23 +271,12 @@ spec fn handoffs_from(state: State, sender: WorkstationName) -> Int {
 }
 
 // The key is that of the caller's own reference with the id that it gave.
-spec fn is_named(state: State, caller: WorkstationName, id: Id, key: ReferenceKey) -> Bool {
+spec fn is_named(state: State, caller: WorkstationName, id: ShownId, key: ReferenceKey) -> Bool {
   key.0 == caller and ids.meaning(state, id) == key.1
 }
 
-spec fn named_reference(state: State, caller: WorkstationName, id: Id) -> Reference? {
+spec fn named_reference(state: State, caller: WorkstationName, id: ShownId) -> Reference? {
   state.references.row((caller, try ids.meaning(state, id)))
-}
-
-spec fn is_wrapped(
-  state: State,
-  caller: WorkstationName,
-  folder: Folder,
-  id: Id,
-  key: ReferenceKey,
-) -> Bool {
-  ids.meaning(state, id) is some(stored)
-    and references.is_wrapped(state, caller, folder, stored, key)
 }
 
 spec fn creates(command: Command) -> Bool {
@@ -324,7 +316,9 @@ spec fn reference_after(
           confirmed_at: new_id,
         }
     :release(id) | :decline(id) if is_named(before, caller, id, key) => none
-    :wrap(folder, id) if is_wrapped(before, caller, folder, id, key) => none
+    :wrap(folder, id)
+      if ids.meaning(before, id) is some(stored)
+        and references.is_wrapped(before, caller, folder, stored, key) => none
     else => before.references.row(key)
   }
 }

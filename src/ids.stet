@@ -1,5 +1,5 @@
 // The rule on late releases rests on no id being given twice, even after its reference has ended.
-import ./names { Id, WorkstationName }
+import ./names { Id, ShownId, WorkstationName }
 import ./rejection { Rejection }
 import ./state { LinkKey, State }
 import ./workstations
@@ -23,13 +23,15 @@ pub fn renew_all(edit state: State, new_id: Id) {
 pub fn show(state: State, id: Id) -> Text { state.id_prefix + id }
 
 // Returns the stored id that a caller means. One from before the last restore means none.
-pub fn meaning(state: State, shown: Id) -> Id? {
-  claim every id: Id { (result == id) == (shown == state.id_prefix + id) }
+pub fn meaning(state: State, shown: ShownId) -> Id? {
+  claim every id: Id { (result == id) == (Str(shown) == state.id_prefix + id) }
 
-  Id.of(try shown.strip_prefix(state.id_prefix))
+  Id.of(try Str(shown).strip_prefix(state.id_prefix))
 }
 
-pub fn resolve(state: State, shown: Id) -> Id { meaning(state, shown) else fail Rejection.stale }
+pub fn resolve(state: State, shown: ShownId) -> Id {
+  meaning(state, shown) else fail Rejection.stale
+}
 
 // Returns whether each id that a change gave sorts after all earlier ones, and has been used up.
 pub fn are_fresh(before: State, after: State) -> Bool {
@@ -89,8 +91,8 @@ pub spec fn only_restores_renew(before: State, after: State) -> Bool {
 // **An id that was shown under another prefix means nothing,** so a command that gives it is
 // refused. The two states needn't share a history, as when one backup is restored twice. This rests
 // on the store's ids all being the same length.
-pub proof fn earlier_id_means_nothing(earlier: State, later: State, id: Id, shown: Id) {
-  require shown == show(earlier, id), later.id_prefix != earlier.id_prefix
+pub proof fn earlier_id_means_nothing(earlier: State, later: State, id: Id, shown: ShownId) {
+  require Str(shown) == show(earlier, id), later.id_prefix != earlier.id_prefix
   require later.id_prefix.size == id.size
   require earlier.id_prefix == "" or earlier.id_prefix.size == id.size
   claim meaning(later, shown) is none

@@ -1,7 +1,6 @@
 // Links between assets. A link describes what's in its source's file, so it belongs to no
 // workstation, and any that holds the source may change it.
 import ./assets
-import ./ids
 import ./names { AssetName, Id, WorkstationName }
 import ./quotas { Quotas }
 import ./references
@@ -28,16 +27,19 @@ pub fn link(
   state.links.put((source, target), Link { id })
 }
 
+// `id` is none if the caller's means no stored id. A caller that doesn't hold the source is told so
+// whatever id it gives.
 pub fn unlink(
   edit state: State,
   caller: WorkstationName,
   source: AssetName,
   target: AssetName,
-  shown_id: Id,
+  id: Id?,
 ) {
   claim if succeeds { state.links.row((source, target)) is none }
 
   references.check_holds(state, caller, source)
-  if state.links.get((source, target))?.id != ids.resolve(state, shown_id) { fail Rejection.stale }
+  current = state.links.get((source, target)) else fail Rejection.stale
+  if id != current.id { fail Rejection.stale }
   state.links.remove((source, target))
 }

@@ -31,3 +31,9 @@ test "both ends of a link have to be registered" {
   request = each("LINK scene scan", "LINK scan scene", "LINKS scan")
   expect studio.send("ann", request) == "ERR missing"
 }
+
+test "a link that isn't there can't be removed, even with an id that means nothing" {
+  var studio = studio_with_assets()
+  if each(false, true) { studio.restore() }
+  expect studio.send("ann", "UNLINK scene frame unknown") == "ERR stale"
+}

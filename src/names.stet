@@ -24,9 +24,13 @@ fn is_workstation_name(text: Str) -> Bool {
   1 <= text.size <= 64 and text.bytes.all(c => c is 'a'..='z' | '0'..='9' | '-' | '_' | '.')
 }
 
-// The server gives each reference and link an id that it has never used before. A release names
-// that id, so however late it arrives, it can't be taken for the release of a newer reference.
+// An id as it's stored. The server gives each reference and link one that it has never used before,
+// so however late a release arrives, it can't be taken for the release of a newer reference.
 pub type Id = Text where 1 <= it.size <= 64
+
+// An id as a caller was shown it, and sends it back. After a restore it has a prefix that the
+// stored one lacks, so it has to go through `ids.meaning` before anything is looked up.
+pub type ShownId = distinct Text where 1 <= Str(it).size <= 64
 
 // A number of bytes, of up to 15 digits. A million of them overflow an Int, so a total is an i128.
 pub type FileSize = Int where 0 <= it <= 999_999_999_999_999

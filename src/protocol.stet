@@ -1,6 +1,6 @@
 // Parses requests and frames listings. README.md lists the commands.
 import ./folders
-import ./names { AssetName, FileSize, Folder, Id, WorkstationName }
+import ./names { AssetName, FileSize, Folder, ShownId, WorkstationName }
 import ./rejection { Rejection }
 
 pub type Request = command(Command) | order(Order) | query(Query)
@@ -9,13 +9,13 @@ pub type Request = command(Command) | order(Order) | query(Query)
 pub type Command =
   | register(asset: AssetName)
   | hold(asset: AssetName)
-  | release(id: Id)
-  | wrap(folder: Folder, id: Id)
+  | release(id: ShownId)
+  | wrap(folder: Folder, id: ShownId)
   | pass(asset: AssetName, recipient: WorkstationName)
-  | confirm(id: Id)
-  | decline(id: Id)
+  | confirm(id: ShownId)
+  | decline(id: ShownId)
   | link(source: AssetName, target: AssetName)
-  | unlink(source: AssetName, target: AssetName, id: Id)
+  | unlink(source: AssetName, target: AssetName, id: ShownId)
   | size(asset: AssetName, bytes: FileSize)
   | ready
 
@@ -74,7 +74,7 @@ pub fn parse(line: [u8]) -> Request {
 
 fn parse_asset(word: Str) -> AssetName { AssetName.of(word) else fail Rejection.invalid }
 fn parse_folder(word: Str) -> Folder { Folder.of(word) else fail Rejection.invalid }
-fn parse_id(word: Str) -> Id { Id.of(word) else fail Rejection.invalid }
+fn parse_id(word: Str) -> ShownId { ShownId.of(word) else fail Rejection.invalid }
 
 fn parse_workstation(word: Str) -> WorkstationName {
   WorkstationName.of(word) else fail Rejection.invalid
