@@ -170,11 +170,11 @@ pub fn run(
     :register(asset) => {
       assets.register(edit state, asset, allowed)
       references.hold(edit state, caller, asset, new_id, allowed)
-      "OK {ids.show(state, new_id)}"
+      reply_with_id(state, new_id)
     }
     :hold(asset) => {
       references.hold(edit state, caller, asset, new_id, allowed)
-      "OK {ids.show(state, new_id)}"
+      reply_with_id(state, new_id)
     }
     :release(id) => {
       references.release(edit state, caller, ids.resolve(state, id))
@@ -186,7 +186,7 @@ pub fn run(
     }
     :pass(asset, recipient) => {
       references.pass(edit state, caller, asset, recipient, new_id, allowed)
-      "OK {ids.show(state, new_id)}"
+      reply_with_id(state, new_id)
     }
     :confirm(id) => {
       references.confirm(edit state, caller, ids.resolve(state, id), new_id)
@@ -198,7 +198,7 @@ pub fn run(
     }
     :link(source, target) => {
       links.link(edit state, caller, source, target, new_id, allowed)
-      "OK {ids.show(state, new_id)}"
+      reply_with_id(state, new_id)
     }
     :unlink(source, target, id) => {
       // A stale id is UNLINK's last reason to refuse, so it isn't refused here as the others' are.
@@ -215,6 +215,8 @@ pub fn run(
     }
   }
 }
+
+fn reply_with_id(state: State, id: Id) -> Text { "OK {ids.show(state, id)}" }
 
 // ## What each command means
 
