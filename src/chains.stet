@@ -1,4 +1,5 @@
 // Explains why one asset is or isn't in use, by following links backward from it.
+import ./links
 import ./names { AssetName }
 import ./reach { is_abandoned, is_chain, is_referenced }
 import ./state { ReferenceKey, State }
@@ -36,7 +37,7 @@ pub fn explain(state: State, asset: AssetName) -> Verdict {
       return :kept(root, chain_from(state, found, leads_to, visited))
     }
 
-    found.extend(sources_of(state, found.key_at(visited)))
+    found.extend(links.sources_of(state, found.key_at(visited)))
     leads_to.grow_to(found.size, visited)
     visited += 1
   }
@@ -84,12 +85,4 @@ pub fn first_reference(state: State, asset: AssetName) -> ReferenceKey? {
   for row in state.references.all_with_key(it => it.asset, asset) { return row.key() }
 
   none
-}
-
-pub fn sources_of(state: State, target: AssetName) -> List<AssetName> {
-  claim every source: AssetName {
-    result.has(source) == (state.links.row((source, target)) is not none)
-  }
-
-  state.links.all_with_key(it => it.target, target).keys().map(key => key.0)
 }

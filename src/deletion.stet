@@ -3,6 +3,7 @@
 import ./assets
 import ./chains
 import ./folders
+import ./links
 import ./names { AssetName, Folder }
 import ./reach { is_chain, is_in_use, is_referenced, leads_to }
 import ./rejection { Rejection }
@@ -111,7 +112,7 @@ fn is_way_in(state: State, folder: Folder, asset: AssetName) -> Bool {
   claim result == is_entered(state, folder, asset)
 
   chains.first_reference(state, asset) is not none
-    or chains.sources_of(state, asset).any(source => not folders.contains(folder, source))
+    or links.sources_of(state, asset).any(source => not folders.contains(folder, source))
 }
 
 spec fn is_entered(state: State, folder: Folder, asset: AssetName) -> Bool {
@@ -127,10 +128,11 @@ fn move_to_condemned(edit state: State, members: [AssetName]) {
   // So this goes by name, and finds all of the rows and links before it removes any.
   by_name = members.sorted()
   rows = by_name.map(member => state.assets.get(member) else panic("each is in the catalog"))
-  links = links_from(state, by_name)
-  for done, link in links {
+  outgoing = links.keys_from(state, by_name)
+  for done, link in outgoing {
     invariant every key: LinkKey {
-      state.links.row(key) == if links[..done].has(key) { none } else { (old state).links.row(key) }
+      state.links.row(key)
+        == if outgoing[..done].has(key) { none } else { (old state).links.row(key) }
     }
 
     state.links.remove(link)
@@ -142,23 +144,6 @@ fn move_to_condemned(edit state: State, members: [AssetName]) {
     state.assets.remove(member)
     state.condemned.put(member, rows[done])
   }
-}
-
-fn links_from(state: State, sources: [AssetName]) -> List<LinkKey> {
-  claim every key: LinkKey {
-    result.has(key) == (sources.has(key.0) and state.links.has(key))
-  }
-
-  var links = List<LinkKey>()
-  for done, source in sources {
-    invariant every key: LinkKey {
-      links.has(key) == (sources[..done].has(key.0) and state.links.has(key))
-    }
-
-    links.extend(state.links.keys_in(:under(source)))
-  }
-
-  links
 }
 
 // Just these assets have been condemned, with their sizes, and just the links from them have gone.

@@ -1,5 +1,6 @@
 // Works out which assets are in use only because of one workstation.
 import ./folders
+import ./links
 import ./names { AssetName, is_ascending, WorkstationName }
 import ./reach { is_in_use, leads_to }
 import ./state { LinkKey, ReferenceKey, State }
@@ -120,7 +121,7 @@ fn spread(
     if keepers.get(asset) == keeper { continue }
     keepers[asset] = keeper
     proof reach.links_lead_on(state, asset)
-    pending.append(reach.targets_of(state, asset))
+    pending.append(links.targets_of(state, asset))
   }
 }
 

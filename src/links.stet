@@ -1,11 +1,12 @@
 // Links between assets. A link describes what's in its source's file, so it belongs to no
 // workstation, and any that holds the source may change it.
 import ./assets
-import ./names { AssetName, Id, WorkstationName }
+import ./folders
+import ./names { AssetName, Folder, Id, WorkstationName }
 import ./quotas { Quotas }
 import ./references
 import ./rejection { Rejection }
-import ./state { Link, State }
+import ./state { Link, LinkKey, State }
 
 // Declaring a link again gives it a new id, so an UNLINK that's still on its way no longer applies.
 pub fn link(
@@ -42,4 +43,50 @@ pub fn unlink(
   current = state.links.get((source, target)) else fail Rejection.stale
   if id != current.id { fail Rejection.stale }
   state.links.remove((source, target))
+}
+
+// ## Looking up an asset's links
+
+pub fn targets_of(state: State, source: AssetName) -> List<AssetName> {
+  claim every target: AssetName {
+    result.has(target) == (state.links.row((source, target)) is not none)
+  }
+
+  state.links.all().under(source).keys().map(key => key.1)
+}
+
+// This doesn't visit the source's other links.
+pub fn targets_in(state: State, source: AssetName, folder: Folder) -> List<AssetName> {
+  claim every target in result { state.links.has((source, target)) }
+  claim every target: AssetName {
+    if state.links.has((source, target)) and folders.contains(folder, target) { result.has(target) }
+  }
+
+  if folder == folders.everything { return targets_of(state, source) }
+  state.links.all().under(source).with_prefix((source, folder)).keys().map(key => key.1)
+}
+
+pub fn sources_of(state: State, target: AssetName) -> List<AssetName> {
+  claim every source: AssetName {
+    result.has(source) == (state.links.row((source, target)) is not none)
+  }
+
+  state.links.all_with_key(it => it.target, target).keys().map(key => key.0)
+}
+
+pub fn keys_from(state: State, sources: [AssetName]) -> List<LinkKey> {
+  claim every key: LinkKey {
+    result.has(key) == (sources.has(key.0) and state.links.has(key))
+  }
+
+  var links = List<LinkKey>()
+  for done, source in sources {
+    invariant every key: LinkKey {
+      links.has(key) == (sources[..done].has(key.0) and state.links.has(key))
+    }
+
+    links.extend(state.links.keys_in(:under(source)))
+  }
+
+  links
 }

@@ -1,5 +1,6 @@
 // Decides which assets are still in use.
 import ./folders
+import ./links
 import ./names { AssetName, Folder }
 import ./state { LinkKey, ReferenceKey, State }
 
@@ -112,7 +113,7 @@ pub fn reached_from(state: State, roots: [AssetName], folder: Folder) -> Set<Ass
     }
 
     proof links_lead_on(state, reached.key_at(visited))
-    reached.extend(targets_in(state, reached.key_at(visited), folder))
+    reached.extend(links.targets_in(state, reached.key_at(visited), folder))
     visited += 1
   }
 
@@ -139,25 +140,6 @@ fn referenced(state: State) -> List<AssetName> {
   }
 
   found.into_list()
-}
-
-pub fn targets_of(state: State, source: AssetName) -> List<AssetName> {
-  claim every target: AssetName {
-    result.has(target) == (state.links.row((source, target)) is not none)
-  }
-
-  state.links.all().under(source).keys().map(key => key.1)
-}
-
-// This doesn't visit the source's other links.
-fn targets_in(state: State, source: AssetName, folder: Folder) -> List<AssetName> {
-  claim every target in result { state.links.has((source, target)) }
-  claim every target: AssetName {
-    if state.links.has((source, target)) and folders.contains(folder, target) { result.has(target) }
-  }
-
-  if folder == folders.everything { return targets_of(state, source) }
-  state.links.all().under(source).with_prefix((source, folder)).keys().map(key => key.1)
 }
 
 // ## Lemmas
