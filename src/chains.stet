@@ -19,13 +19,13 @@ pub fn explain(state: State, asset: AssetName) -> Verdict {
   claim if result is :abandoned(group) { group.has(asset) and is_abandoned(state, group) }
   claim if result is :abandoned(group) { all_lead_to(state, group.keys(), asset) }
 
-  // `found` is the search's queue. Each of its assets but the first links to an earlier one, whose
-  // position is in `leads_to`.
-  var found = Set<AssetName>(), leads_to: List<Int> = [0], visited = 0
+  // `found` is the search's queue. Each of its assets but the first links to an earlier one, its
+  // parent, whose position is in `parents`.
+  var found = Set<AssetName>(), parents: List<Int> = [0], visited = 0
   found.add(asset)
   while visited < found.size {
     invariant 0 <= visited <= found.size and found.size > 0 and found.key_at(0) == asset
-    invariant is_tree(state, found, leads_to)
+    invariant is_tree(state, found, parents)
     invariant every i in 0..visited { not is_referenced(state, found.key_at(i)) }
     invariant every i in 0..visited {
       every source: AssetName {
@@ -34,11 +34,11 @@ pub fn explain(state: State, asset: AssetName) -> Verdict {
     }
 
     if first_reference(state, found.key_at(visited)) is some(root) {
-      return :kept(root, chain_from(state, found, leads_to, visited))
+      return :kept(root, chain_from(state, found, parents, visited))
     }
 
     found.extend(links.sources_of(state, found.key_at(visited)))
-    leads_to.grow_to(found.size, visited)
+    parents.grow_to(found.size, visited)
     visited += 1
   }
 
@@ -52,15 +52,14 @@ pub spec fn all_lead_to(state: State, members: [AssetName], asset: AssetName) ->
   }
 }
 
-spec fn is_tree(state: State, found: Set<AssetName>, leads_to: [Int]) -> Bool {
-  leads_to.size == found.size and every i in 1..found.size {
-    0 <= leads_to[i] < i
-      and state.links.row((found.key_at(i), found.key_at(leads_to[i]))) is not none
+spec fn is_tree(state: State, found: Set<AssetName>, parents: [Int]) -> Bool {
+  parents.size == found.size and every i in 1..found.size {
+    0 <= parents[i] < i and state.links.row((found.key_at(i), found.key_at(parents[i]))) is not none
   }
 }
 
-fn chain_from(state: State, found: Set<AssetName>, leads_to: [Int], start: Int) -> List<AssetName> {
-  proved require is_tree(state, found, leads_to), 0 <= start < found.size
+fn chain_from(state: State, found: Set<AssetName>, parents: [Int], start: Int) -> List<AssetName> {
+  proved require is_tree(state, found, parents), 0 <= start < found.size
   claim result.first() == found.key_at(start) and result.last() == found.key_at(0)
   claim every i in 1..result.size { state.links.row((result[i - 1], result[i])) is not none }
 
@@ -68,7 +67,7 @@ fn chain_from(state: State, found: Set<AssetName>, leads_to: [Int], start: Int) 
   while at > 0 {
     invariant chain.first() == found.key_at(start) and chain.last() == found.key_at(at)
 
-    at = leads_to[at]
+    at = parents[at]
     chain.push(found.key_at(at))
   }
 
