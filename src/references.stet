@@ -85,13 +85,14 @@ fn candidates_to_wrap(state: State, caller: WorkstationName, folder: Folder) -> 
     if key.0 == caller and is_hold_in(state, key, folder) { result.has(key) }
   }
 
-  in_folder = state.references.all_by(it => it.asset).with_prefix(folder).count()
-  if folder == folders.everything or state.references.count_under(caller) <= in_folder {
+  prefix = folders.prefix_of(folder)
+  in_folder = state.references.all_by(it => it.asset).with_prefix(prefix).count()
+  if state.references.count_under(caller) <= in_folder {
     return state.references.keys_in(:under(caller))
   }
 
   // The store is slow to edit a table out of order.
-  with_asset_prefix(state, folder).filter(key => key.0 == caller).sorted()
+  with_asset_prefix(state, prefix).filter(key => key.0 == caller).sorted()
 }
 
 fn with_asset_prefix(state: State, prefix: Str) -> List<ReferenceKey> {
