@@ -33,6 +33,8 @@ pub fn run(state: State, query: Query) -> Text {
         every asset in chain { not lists(result, asset) }
       }
     }
+  } by {
+    reach.chains_are_in_use(state)
   }
 
   claim if query is :unused(folder) and succeeds {

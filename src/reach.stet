@@ -44,32 +44,13 @@ pub spec fn is_abandoned(state: State, group: Set<AssetName>) -> Bool {
 
 // Returns the folder's assets that can be deleted, in the order of their names.
 pub fn unused(state: State, folder: Folder) -> List<AssetName> {
-  // **Nothing in use is listed,** however long the chain that leads to it.
-  claim every chain: List<AssetName> {
-    if is_chain(state, chain) {
-      every asset in chain { not result.has(asset) }
-    }
-  }
-
-  // **Everything else in the folder is,** including groups that refer only to each other.
-  claim every group: Set<AssetName> {
-    if is_abandoned(state, group) {
-      every asset: AssetName {
-        if group.has(asset) and state.assets.row(asset) is not none {
-          result.has(asset) == folders.contains(folder, asset)
-        }
-      }
-    }
-  }
-
+  // **Nothing in use is listed, and everything else in the folder is.**
   claim every asset: AssetName {
     result.has(asset)
       == (state.assets.has(asset)
         and folders.contains(folder, asset)
         and not is_in_use(state, asset))
   }
-
-  proof chains_are_in_use(state)
 
   live = live_assets(state)
   folders.names_in(state.assets, folder).filter(asset => not live.has(asset))
