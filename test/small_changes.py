@@ -3,22 +3,22 @@
 
 Every other caller waits for a change, so none may read what's outside the part that it names.
 """
-import socket
 import sys
 import time
 from collections import defaultdict
 from statistics import median
 
 sys.dont_write_bytecode = True
-import load
+from harness import Server, token, write_tokens
+from studios import create_set
 
-PHOTOS = [f"set/{i}.jpg" for i in range(100_000)]
+server = Server.from_environment()
 seconds = defaultdict(list)
 
 
 def connect(caller):
     """Returns a function that times a request, expects OK, and returns the word after that."""
-    connection = socket.create_connection(("127.0.0.1", load.PORT), timeout=60)
+    connection = server.connect(timeout=60)
     replies = connection.makefile()
 
     def send(request, listing=()):
@@ -32,16 +32,8 @@ def connect(caller):
         seconds[" ".join([caller, verb, *folders])].append(time.monotonic() - began)
         return word
 
-    send(f"AUTH {load.token(caller)}")
+    send(f"AUTH {token(caller)}")
     return send
-
-
-def build_studio():
-    """Ann holds every photo of a set, and the shot's scene links to each of them."""
-    ann("REGISTER shot/scene")
-    ann("REGISTER props/cup")
-    for start in ["REGISTER", "LINK shot/scene"]:
-        load.create_together(["ann"] * 50, [f"{start} {photo}" for photo in PHOTOS])
 
 
 def make_each_change():
@@ -64,10 +56,11 @@ def make_each_change():
         bo(f"WRAP {folder} {bo('HOLD set/0.jpg')}")
 
 
-load.write_tokens(["ann", "bo"])
-with load.running_server():
+write_tokens(["ann", "bo"])
+with server.running():
     ann, bo, operator = map(connect, ["ann", "bo", "operator"])
-    build_studio()
+    create_set(server, "shot/scene", "set/")
+    ann("REGISTER props/cup")
     for _ in range(100):
         make_each_change()
 
