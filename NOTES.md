@@ -31,7 +31,6 @@ After a restore, rules 1 to 13 go by the restored data and what's declared after
 - Confirming a handoff or retiring a workstation a second time succeeds, and changes no reference.
 - A link describes its source's file, and belongs to no workstation. It outlasts the retirement of the one that made it, and any that holds the source may remove it.
 - Declaring a link again gives it a new id, and the old one becomes stale.
-- The server removes no files.
 - Condemning is all or nothing, and can't be undone. To keep the file, forget the asset, and register it and its links again.
 - A listing shows one moment's saved state. Four are served at a time, and one for each address. A query that waits 30 seconds for its turn gets `ERR busy`. `CONDEMN` and `SWEEP` wait for other changes instead.
 - An order that's carried out is logged with its operator's name.

@@ -1,41 +1,131 @@
 # Studio Asset Reference Keeper
-A TCP server that decides which of a studio's frames and set scans are truly unused. Workstations tell it what they hold, what they're passing to a colleague and which assets use which. It lists what can be deleted and how much space that would free, and shows the chain that keeps anything else alive.
+The keeper is a server that tells a stop-motion studio which of its files are safe to delete. The studio's disks fill up with frames and set scans, but a file that one workstation has finished with may still be used by a scene on another, or be on its way to a colleague.
 
-## Running it
-Build it with `stet build`. Give each caller a line in a tokens file, with its name, its role (0 for a workstation, 1 for an operator) and a random token:
+So workstations tell the keeper about each file, which it calls an *asset*. A workstation takes a *hold* on an asset that it's using, announces a *handoff* when it passes one to a colleague, and declares a *link* when one asset uses another. Holds and unfinished handoffs are *references*, and an asset is *unused* when no reference reaches it, directly or through links.
 
-    for caller in 'ann 0' 'bo 0' 'operator 1'; do
-      echo "$caller $(od -An -N16 -tx1 /dev/urandom | tr -d ' ')"
-    done > tokens
-    tmp/main --listen 127.0.0.1:7400 --data data --tokens tokens
+The keeper removes no files. An operator first *condemns* an unused asset, so that nobody can start to use it again, and then removes the file.
 
-The file is read at startup. Connections aren't encrypted, so keep the server on the studio's own network.
+## Try it
+Build the server with `stet build`. Then paste these blocks into one bash shell, starting at the top of the project.
+
+The first block starts the server in a scratch folder. The tokens file gives each caller a name, a role (0 for a workstation, 1 for an operator) and a random token.
+
+```bash
+keeper=$PWD/tmp/main
+cd "$(mktemp -d)"
+for caller in 'ann 0' 'bo 0' 'operator 1'; do
+  echo "$caller $(od -An -N16 -tx1 /dev/urandom | tr -d ' ')"
+done > tokens
+"$keeper" --listen 127.0.0.1:7400 --data data --tokens tokens > log 2>&1 &
+while kill -0 $! && ! grep -qs 'listening on' log; do sleep 0.1; done
+```
+
+The protocol is lines of text over TCP. This function connects, signs in as a caller, sends one request and prints the reply.
+
+```bash
+send() (
+  exec 3<>/dev/tcp/127.0.0.1/7400
+  echo "AUTH $(grep "^$1 " tokens | cut -d' ' -f3)" >&3
+  read -r reply <&3
+  if [ "$reply" = OK ]; then echo "$2" >&3; read -r reply <&3; fi
+  echo "$reply"
+  case $2 in UNUSED*|WHY*|CONDEMN*|SWEEP*|SPACE*|KEEPS*|REFERENCES*|LINKS*|WORKSTATIONS)
+    if [[ $reply = OK* ]]; then head -n "${reply#OK }" <&3; fi
+  esac
+)
+```
+
+Ann makes a frame and a scene that uses it. She passes the scene to Bo, and lets go of both before he has it. Each reference has an id, which comes back in the reply.
+
+```bash
+frame=$(send ann 'REGISTER 0001.exr' | cut -d' ' -f2)
+scene=$(send ann 'REGISTER sc12.scene' | cut -d' ' -f2)
+touch 0001.exr sc12.scene
+send ann 'LINK sc12.scene 0001.exr'
+handoff=$(send ann 'PASS sc12.scene bo' | cut -d' ' -f2)
+send ann "RELEASE $frame"
+send ann "RELEASE $scene"
+send operator 'CONDEMN 0001.exr'
+send operator 'WHY 0001.exr'
+```
+
+The frame can't be condemned, and `WHY` shows that the handoff keeps it. Your ids will be different.
+
+```text
+OK 06648c59245fb8805fda084ee1e4f572
+OK
+OK
+ERR in_use
+OK 2
+handoff 06648c59247728f68b65d3637cbed872 ann bo sc12.scene
+link 06648c59245fb8805fda084ee1e4f572 sc12.scene 0001.exr
+```
+
+Bo receives the scene, and later lets go of it. The operator can now condemn the frame, which takes the scene that uses it too. Once their files are removed, the server can forget both names. The last line stops it.
+
+```bash
+send bo "CONFIRM $handoff"
+send bo "RELEASE $handoff"
+send operator 'UNUSED'
+send operator 'CONDEMN 0001.exr'
+for name in 0001.exr sc12.scene; do rm -- "$name" && send operator "FORGET $name"; done
+kill $!
+```
+
+```text
+OK
+OK
+OK 2
+0001.exr
+sc12.scene
+OK 2
+0001.exr
+sc12.scene
+OK
+OK
+```
+
+## What's proved
+`stet prove` proves these rules for every request, and not just for those that a test tries.
+
+- **Nothing that's in use is offered for deletion.** `UNUSED` lists just the folder's assets that no reference reaches, including groups that refer only to each other. `CONDEMN` takes only unused assets that lead to the one that it names. `SWEEP` takes just the folder's unused assets that nothing outside it leads to. Their replies name just what they condemned, and `CONDEMNED` just what's still condemned.
+- **Nothing depends on a condemned asset.** No reference or link involves one, and only `FORGET` frees its name.
+- **A late release never cancels a newer reference.** A workstation can end only its own references, and apart from `WRAP`, only the one whose id it gives. `WRAP` ends just its caller's holds in the folder that were taken no later than the one that it names, and counts them exactly. A link ends only when its source is condemned, or when a holder of its source gives its latest id.
+- **A silent workstation keeps its references** until an operator retires it. `KEEPS workstation` lists just what that would leave unused.
+- **The reasons and totals are true.** `WHY` shows a chain that's really there, or else a group that nobody can reach. Each line of `SPACE` and `KEEPS` counts each of its assets once, and no size affects what can be deleted.
+- **After a start with `--restored`, nothing is offered for deletion** until every workstation that was then known has sent `READY` or been retired. No start changes a reference, a link or an asset, except that this one puts a new prefix on every id. An id with another prefix is refused.
+- **Changes follow the tables below.** Only a valid one is accepted, and a workstation's does just what its row says. A valid one isn't refused, provided that the caller's hold is found where it needs one. None raises a count over its quota, or over twice that for a recovering caller.
+- **A change is answered only once the store has reported it saved.** A query reads saved data, and a request runs only in the signed-in caller's name, if its role allows.
+
+The proofs have limits:
+- They assume that Stet's store works as it says, and that its ids are all of one length, with no line break.
+- They go by the data that the server has, and a backup lacks what was declared since.
+- They cover what the rules decide. A request can still find the server busy, fail to be saved, panic or run out of memory.
+- That no id is given twice rests on a check at run time: a command panics unless its new id sorts after the last one saved. Ids that a restore lost, or that are older than that check, rest on the store alone.
+- `WRAP`'s order is proved only if the hold that it names was taken since the server has had `WRAP`. A handoff that was confirmed before that upgrade counts from its `PASS`.
+
+That a retirement is never undone is checked on every change, and one that would undo it isn't saved.
+
+## What's only tested
+- Parsing, reading the options and the tokens file, checking a token, and that no token is logged, saved or sent back.
+- Finding the caller's hold for `PASS`, `LINK`, `UNLINK` and `SIZE`.
+- Which word a rejection has, the count in `RETIRE`'s reply, and the listings of `REFERENCES`, `LINKS` and `WORKSTATIONS`.
+- Which names a folder contains, since the proofs share that definition with the code.
+- Which folders get a line in `SPACE` and which workstations in `KEEPS` alone, and the order of every listing but `KEEPS workstation`.
+- That a chain is a shortest one, and that the group which `WHY` shows is the one that `CONDEMN` would take.
+- That answered changes survive races, crashes and a failing disk, and that a reply doesn't wait for the request after it.
+- That the steps of a restore bring back all that's in use, followed one workstation at a time, and that restoring one backup twice gives different ids.
+- Speed, and the server at full size. Only the scripts in slow/ have a million assets and two million links.
+
+`stet test --scripts` runs the tests, including the example above.
+
+## Running it for a studio
+The tokens file is read at startup. Connections aren't encrypted, so keep the server on the studio's own network.
 
 The server creates a data folder that's missing, so a mistyped path or an unmounted disk starts it empty. After the first start, set `DATA_THERE=1` in its environment, and it refuses to start without its data.
 
-Give it memory of at least six times the size of its data folder. With less, it goes on taking changes, but a large listing or `RETIRE` can run out of memory and lose its connection.
-
 ## The protocol
-A request is one line of words, and the first has to be `AUTH token`. Here Ann passes a scene to Bo, and lets go before he has it. Each has signed in, and the ids are shortened.
-
-    ann>      REGISTER sc12/0001.exr          OK a1
-    ann>      REGISTER sc12.scene             OK a2
-    ann>      LINK sc12.scene sc12/0001.exr   OK a3
-    ann>      RELEASE a1                      OK
-    ann>      PASS sc12.scene bo              OK a4
-    ann>      RELEASE a2                      OK
-    operator> UNUSED                          OK 0
-    operator> WHY sc12/0001.exr               OK 2
-                                              handoff a4 ann bo sc12.scene
-                                              link a3 sc12.scene sc12/0001.exr
-    bo>       CONFIRM a4                      OK
-    bo>       RELEASE a4                      OK
-    operator> UNUSED                          OK 2
-                                              sc12.scene
-                                              sc12/0001.exr
-    operator> CONDEMN sc12.scene              OK 1
-                                              sc12.scene
-    operator> FORGET sc12.scene               OK
+A request is one line of words, with spaces or tabs between them. A connection's first has to be `AUTH token`.
 
 | A workstation sends | To | Reply |
 |-|-|-|
@@ -53,14 +143,10 @@ A request is one line of words, and the first has to be `AUTH token`. Here Ann p
 
 | An operator sends | To | Reply |
 |-|-|-|
-| `RETIRE workstation` | end its references and the handoffs to it, and refuse it from now on | `OK count` |
+| `RETIRE workstation` | end its references and the handoffs to it, and refuse its name for good | `OK count` |
 | `CONDEMN asset` | close an unused asset to new references, along with the unused ones that lead to it | a listing of the files to remove |
 | `SWEEP folder` | condemn every unused asset in the folder, except those that an asset outside it leads to | a listing of the files to remove |
 | `FORGET asset` | free a condemned asset's name, once its file is gone | `OK` |
-
-**Remove a file only after it has been condemned,** since a workstation can still pick up an asset that's merely unused. Have one program do the removing, or a slower one could remove a new file that has a forgotten name. A name may look like `-rf`, `*` or `$(x)`, or be a folder with live files in it. So remove just that one file, as `rm -- "$name"` does.
-
-`FORGET` takes no id, so a very late one can free a name that has been registered and condemned again, while its new file is still to be removed. Look in `CONDEMNED` before you repeat one.
 
 | Anyone asks | For a listing of |
 |-|-|
@@ -78,41 +164,27 @@ A *folder* is an asset's name followed by `/`, and contains the names that begin
 
 **Sizes are taken on trust, and the last to arrive wins,** even if it was measured earlier. An asset is *unsized* until it's given one, and adds no bytes to a total. A size lasts until `FORGET`, and never affects what can be deleted.
 
-A listing is `OK n` and then n lines. Those of `UNUSED`, `CONDEMNED`, `SWEEP`, `KEEPS` and `SPACE` are sorted byte by byte on their first word, apart from `SPACE`'s first. A rejection is `ERR word`, and [src/rejection.stet](src/rejection.stet) explains each word. The connection is closed after `ERR syntax` or a failed sign-in, and after ten idle minutes.
+A listing is `OK n` and then n lines. Those of `UNUSED`, `CONDEMNED`, `SWEEP`, `KEEPS` and `SPACE` are sorted byte by byte on their first word, apart from `SPACE`'s first. A rejection is `ERR word`, and [src/rejection.stet](src/rejection.stet) explains each word. The connection is closed after `ERR syntax` or a failed sign-in, and with no line sent after ten idle minutes.
 
 A rejected request changes nothing, but after `ERR uncertain` or no reply, it may have been saved. If the connection was lost, it may even be saved a little later. Sending `HOLD` or `PASS` again then makes a second reference, so look in `REFERENCES` first.
 
-## Finishing a folder
-To let go of a take, a workstation only needs the id of the last hold that it took there. The count is of holds, so Ann's two on the first frame count twice.
-
-    ann>      REGISTER ep2/sh1/1.exr          OK b1
-    ann>      REGISTER ep2/sh1/raw/1.cr3      OK b2
-    ann>      HOLD ep2/sh1/1.exr              OK b3
-    ann>      WRAP ep2/sh1/ b3                OK 3
-
-`WRAP` covers the whole workstation's holds, whichever of its programs took them. It leaves unfinished handoffs, links and sizes. Its id is rejected as in `RELEASE`, or with `ERR stale` if that hold is outside the folder.
+### Finishing a folder
+`WRAP` lets go of a whole take by the id of the last hold that was taken there. It covers the workstation's holds, whichever of its programs took them, and two on one asset count twice. It leaves unfinished handoffs, links and sizes. Its id is rejected as in `RELEASE`, or with `ERR stale` if that hold is outside the folder.
 
 **A hold that was taken after `id` stays,** so a `WRAP` that arrives late can't cancel newer work. A handoff is taken at its first `CONFIRM`, so the last hold needn't have the newest id. If you aren't sure which was last, `HOLD` any asset in the folder, and give that id.
 
-## Clearing up
-Here a take has been rejected, but an unused promo outside the episode links to its second frame. The promo could still be picked up, so the sweep leaves that frame.
+**Wait for `CONFIRM`'s reply before you wrap with that id.** If both are delayed, the handoff is taken after any holds that overtook them, and the `WRAP` ends those too.
 
-    operator> SPACE ep1/                      OK 3
-                                              ep1/ 4000 321 0 1
-                                              ep1/sh1/ 0 321 0 0
-                                              ep1/sh2/ 4000 0 0 0
-    operator> UNUSED ep1/sh1/                 OK 3
-                                              ep1/sh1/1.exr
-                                              ep1/sh1/2.exr
-                                              ep1/sh1/take
-    operator> SWEEP ep1/sh1/                  OK 2
-                                              ep1/sh1/1.exr
-                                              ep1/sh1/take
-    $ rm -- ep1/sh1/1.exr ep1/sh1/take
-    operator> FORGET ep1/sh1/1.exr            OK
-    operator> FORGET ep1/sh1/take             OK
+### Removing files
+**Remove a file only after it has been condemned,** since a workstation can still pick up an asset that's merely unused. Have one program do the removing, or a slower one could remove a new file that has a forgotten name.
 
-Remove just the files that `SWEEP` lists, and **never the folder itself.** If its reply is lost, `CONDEMNED ep1/sh1/` has the names. `WHY` shows what leads to an asset that was left. Before you retire a workstation, `KEEPS` shows what that would leave unused.
+**Read and count the whole listing before you remove anything.** A listing can be cut off in the middle of a name, as when it's read for over two minutes or the server stops, and that part of a name could be another file's. So check that `OK n` is followed by n lines, each ending in a line break. If not, ask `CONDEMNED` for the names again.
+
+Remove just the files that are listed, and **never a folder,** even one that was swept. A name may look like `-rf`, `*` or `$(x)`, or be a folder with live files in it, so remove each as `rm -- "$name"` does.
+
+`FORGET` takes no id, so a very late one can free a name that has been registered and condemned again, while its new file is still to be removed. Look in `CONDEMNED` before you repeat one.
+
+`SWEEP` leaves whatever an asset outside its folder leads to, even an unused one, since that could still be picked up. So **sweeping subfolders first takes nothing that an unused asset above them links to.** Condemning that asset first works. For example, if the unused `ep9/cut` links to `ep9/sh1/1`, `SWEEP ep9/sh1/` takes that frame only after `CONDEMN ep9/cut`. `WHY` shows what leads to an asset that was left.
 
 ## Restoring a backup
 A backup is a copy of the data folder, taken while the server is stopped. It lacks all that was declared since, and the server can't tell. So the operator says so with `--restored`, and every workstation that isn't retired becomes *recovering*, whether it's in the tokens file, in the data or in both.
@@ -157,68 +229,20 @@ An asset's name is a relative path of up to 255 printable ASCII characters, with
 
 **While a workstation is recovering, every quota is doubled for its own requests,** including a colleague's when it passes an asset. After its `READY` the usual ones apply, so a count that's over may stay there or fall, but an active workstation can't raise it. Get back within the quotas before the next backup, or a restore of that one has less room.
 
-With a million assets of the longest names, two million links and 1.25 million references, `WHY` took 8 seconds and a restart 13. The worst case that we know is to condemn all million assets as one group, which holds up other callers' changes for a minute and a half. That run needed 12 GB of memory, and `slow/largest.sh tmp/main 7400` repeats it. A change that takes over about two minutes gets `ERR unsaved`. We've seen that happen to this group on a slower machine, where it has to be split with `UNLINK` first. `SWEEP` has the same limit, and took 47 seconds for half a million such assets. So sweep a very large folder's subfolders first.
+### Memory
+Allow at least six times the size of the data folder, but **that isn't always enough.** A large listing, `WRAP` or `RETIRE` can run out of memory, and lose its connection with no reply. With six times, that happened to a `WRAP` of 34,560 holds at `STET_MEMORY=26M`, and to a `RETIRE` of 250,000 at `234M`. They worked at `32M` and `512M`.
 
-With that catalog and 50 workstations all at their quota, which is 12.5 million references, `UNUSED`, `SPACE` and `KEEPS` each took 20 to 36 seconds, asked one at a time. A `WRAP` of 250,000 holds took 7 seconds, during which other changes wait, and a start with `--restored` took 52. `slow/queries.py tmp/main 7400` repeats that.
+Changes can stop too when memory is short. With `64M` and half a million holds, `REGISTER` got `ERR unsaved`.
 
-An episode can be cleared up shot by shot. `SWEEP` reads only its folder's assets and their links, and `WRAP` only its caller's references or its folder's, whichever are fewer. For 2,500 shots, the sweeps took half a second in all, and the wraps of 250,000 frames under two. `UNUSED` and `SPACE` go through the whole studio even for a small folder, so ask them about the episode.
+### Time
+Changes wait for each other, and one that takes over about two minutes gets `ERR unsaved`. **Condemning a million assets as one group takes about two minutes, so it may fail.** In one run it got `ERR unsaved` after 131 seconds. Such a group has to be split with `UNLINK` first. Sweeping a million takes about as long, so sweep a very large folder by its subfolders, after condemning any unused asset above them that links into them.
 
-## What's proved
-The proofs assume that the store works as it says, and they all leave out two things:
-- **Failures.** "Accepted", "refused" and "rejected" below are what the rules decide. An accepted change can still get `ERR unsaved`, or `ERR uncertain`, after which it may have been saved. Any request can also panic or run out of memory, and get no reply.
-- **What a restore undoes.** The proofs go by the data that the server has. A backup lacks what was declared since, and only the steps of a restore bring that back.
+These times vary with the machine. The first two studios have a million assets of the longest names, and two million links.
 
-**Of every change,** including the one at startup and any that's added later (state.stet):
-- Apart from its new id at a restore, a reference ends or changes only at a moment when its own workstation is heard from, or once that's retired. The limits in package.stet let only a command count as being heard from, and only an order retire it.
-- A link ends only when a workstation that holds its source is heard from, or when the source leaves the catalog.
-- No two changes give the same id, even if its reference has ended in between (ids.stet). This rests on the check below.
-- Callers see each id with a prefix, which changes only as a recovery begins. After a restore, an id that was shown under another prefix is refused, provided that the store's ids are all of one length (ids.stet).
-- However late a `WRAP` arrives, it ends no hold that the server granted or confirmed after the one that it names (hold_order.stet). That's proved only if the named hold was taken since the server was upgraded to have `WRAP`. A handoff that was confirmed before the upgrade counts from its `PASS`.
-- No reference or link involves an asset that's condemned or forgotten, and a condemned asset can't go straight back into the catalog.
-- While a workstation is recovering, no asset is condemned or leaves the catalog. It stops recovering only at a moment when it's heard from, or once it's retired.
+| Studio | Seconds | To repeat it |
+|-|-|-|
+| 1.25 million references | `WHY` 8, a restart 13 | `slow/largest.sh tmp/main 7400`, which needs 12 GB, and fails if condemning or sweeping them all takes too long |
+| 12.5 million references | `UNUSED`, `SPACE` or `KEEPS` 20 to 36, a `WRAP` of 250,000 holds 7, a start with `--restored` 52 | `slow/queries.py tmp/main 7400` |
+| 2,500 shots, one at a time | all the sweeps 0.5, all the wraps 2 | `stet test --scripts --only shots` |
 
-**Of a start** (main.stet):
-- With `--restored`, nobody is served until the change at startup has been saved, and that leaves every workstation in the data or on the roster recovering or retired. Without the option, it starts or ends no recovery.
-- With `--restored`, the ids get a prefix that sorts after every id that the data records as used. That it differs from one which a restore has undone rests on the random part of the store's ids.
-- No start changes anything else about a reference, a link or an asset, and an ordinary one changes no id.
-
-**Of commands and orders** (commands.stet, orders.stet):
-- A workstation can end or confirm only its own references, and apart from `WRAP`, only the one with the very id that it gives. It can end a link only by its latest id.
-- `WRAP` ends just its caller's holds in the folder, up to the one that it names. Its count is the number that ended, and a rejected one ends none.
-- An accepted command does just what the table above says to references, links, assets and sizes. `REGISTER`, `HOLD`, `PASS` and `LINK` leave what they made under the id in their reply.
-- A command is accepted only if it's valid, within the quotas and from a workstation that isn't retired. Such a command is never refused, provided that the caller's hold is found for `PASS`, `LINK`, `UNLINK` and `SIZE`. Finding it is only tested.
-- No command raises a count over its quota, whether it's the caller's or a colleague's. Here and in the line above, each quota is doubled just when the caller is recovering.
-- `READY` ends its caller's recovery, counts as its last change, and touches no reference or link. No other command starts or ends a recovery, and the only order that changes a workstation is the one to retire it.
-- The only order that touches a reference is the one to retire its workstation, which ends them all. The assets that stop being in use are just those that it alone kept, as `KEEPS` lists them.
-- `CONDEMN` is accepted just when the asset is in the catalog and unused, and no workstation is recovering. Its reply names just what it condemned, all of which leads to that asset and none of which is in use.
-- `SWEEP` is accepted just when no workstation is recovering, and its reply names just what it condemned. That's every unused asset in the folder that no asset outside it leads to, so no asset that's left in the catalog leads to any of them. This starts from the rule above, that no reference or link involves an asset outside the catalog.
-- An asset keeps its size when it's condemned, and only `FORGET` ends that size or frees the name. No size affects what can be condemned or is listed as unused.
-
-**Of the listings** (queries.stet):
-- While a workstation is recovering, `UNUSED`, `CONDEMNED`, `SPACE` and `KEEPS` are refused, and `WHY` answers just when it has a chain to show. At other times, unless the server is busy, they all answer, provided that the workstation given to `KEEPS` is known and the asset given to `WHY` is in the catalog.
-- `UNUSED` has no line for an asset that a workstation or an unfinished handoff can reach. It has one for all the rest of the folder's part of the catalog, including groups that refer only to each other, and for nothing else.
-- `CONDEMNED` lists just the folder's condemned assets.
-- `KEEPS workstation` lists just the assets that it reaches and no other workstation does, in order and with their sizes. An unfinished handoff counts as its recipient's.
-- Each line of `SPACE`, and of `KEEPS` alone, has the exact totals for the folder or workstation that it names, with each asset counted once.
-- `WHY` shows a chain that's really there, with its real ids, or else a group that nobody can reach. That an id has no line break in it rests on the store.
-
-**Of a connection** (talk.stet):
-- A request runs as it was parsed, in the name that sign-in returned, and only if that role allows it.
-- A change's reply is sent only once the store has reported it saved, a query reads saved data, and neither reply is altered on its way out.
-
-## What's checked as it runs
-Each command checks that the store's new id sorts after the last one that was saved, and panics if it doesn't. Ids from before the server kept that record, or that were lost by restoring a backup, rest on the store alone.
-
-That a retirement is never undone is checked on every change. So are the rules on silence, on ids and on what may refer to an asset, which are proved too. A change that breaks one isn't saved.
-
-## What's only tested
-- Parsing, reading the options and the tokens file, checking a token, and that no token is logged, saved or sent back.
-- Which word a rejection has, the count in `RETIRE`'s reply, and the listings of `REFERENCES`, `LINKS` and `WORKSTATIONS`.
-- Which names a folder contains, since the proofs share that definition with the code.
-- Which folders get a line in `SPACE` and which workstations in `KEEPS` alone, and the order of every listing but `KEEPS workstation`.
-- That a chain is a shortest one, and that the group which `WHY` shows is the one that `CONDEMN` would take.
-- That answered changes survive races, crashes and a failing disk, and that a reply doesn't wait for the request after it.
-- That the steps of a restore bring back all that's in use, even at small quotas. The tests follow them one workstation at a time.
-- That restoring one backup twice gives different ids.
-- How long a change takes. test/shots.py and test/small_changes.py time small ones in a large studio.
-- The server at full size. The tests reach small versions of all four quotas, and test/load.py reaches the real ones on references and handoffs. Only the scripts in slow/ have a million assets and two million links.
+`UNUSED` and `SPACE` go through the whole studio even for a small folder, so ask them about an episode, and not each shot.
