@@ -183,3 +183,22 @@ test "a studio wraps its finished takes, through a crash and a restore" {
     expect listing("KEEPS") == ["ann 2 0", "di 0 0"]
   })
 }
+
+test "a chain that leaves its folder and comes back is kept while it's held, and then swept" {
+  with_callers(ann_and_di, () => {
+    register_unused("board")
+    holds = ["t/take", "t/1", "u/scan", "t/2"].map(asset => create("di", "REGISTER {asset}"))
+    for ends in ["t/take t/1", "t/1 u/scan", "u/scan t/2"] { create("di", "LINK {ends}") }
+    for id in holds[1..] { expect send("di", "RELEASE {id}") == "OK" }
+    for folder in ["t/", "u/"] { expect listing("UNUSED {folder}") == [] }
+    for query in ["UNUSED", "UNUSED /"] { expect listing(query) == ["board"] }
+    for folder in ["t/", "u/"] { expect listing("SWEEP {folder}") == [] }
+    expect listing("SWEEP /") == ["board"]
+
+    expect send("di", "RELEASE {holds[0]}") == "OK"
+    expect listing("UNUSED t/") == ["t/1", "t/2", "t/take"]
+    expect listing("UNUSED u/") == ["u/scan"]
+    expect listing("SWEEP t/") == ["t/1", "t/take"]
+    expect listing("SWEEP /") == ["t/2", "u/scan"]
+  })
+}
