@@ -1,3 +1,4 @@
+import sim
 import ./helpers { Studio }
 
 fn studio_with_assets() -> Studio {
@@ -36,4 +37,14 @@ test "a link that isn't there can't be removed, even with an id that means nothi
   var studio = studio_with_assets()
   if each(false, true) { studio.restore() }
   expect studio.send("ann", "UNLINK scene frame unknown") == "ERR stale"
+}
+
+test "looking up an asset's targets in / allocates no more than looking up all of them" {
+  var studio = studio_with_assets()
+  studio.create("ann", "LINK scene frame")
+  source: AssetName = each("scene", "frame")
+  plain = sim.bytes_allocated(() => { _ = targets_of(studio.state, source) })
+  in_folder =
+    sim.bytes_allocated(() => { _ = targets_in(studio.state, source, folders.everything) })
+  expect in_folder <= plain
 }
