@@ -62,8 +62,9 @@ pub fn targets_in(state: State, source: AssetName, folder: Folder) -> List<Asset
     if state.links.has((source, target)) and folders.contains(folder, target) { result.has(target) }
   }
 
-  prefix = folders.prefix_of(folder)
-  state.links.all().under(source).with_prefix((source, prefix)).keys().map(key => key.1)
+  // UNUSED asks this of every asset in use, and even an empty prefix would slow it by a tenth.
+  if folder == folders.everything { return targets_of(state, source) }
+  state.links.all().under(source).with_prefix((source, folder)).keys().map(key => key.1)
 }
 
 pub fn sources_of(state: State, target: AssetName) -> List<AssetName> {
